@@ -1,0 +1,57 @@
+// A stale-synchronous parameter server. README.md describes its settings and its protocol.
+import cli
+import net
+import tasks
+import server/config
+import server/listener
+import ./hub { Hub }
+import ./talk { Access }
+import ./training { Name, Training }
+
+// Holds a model's parameters while workers train it. WORKER_TOKENS and OPERATOR_TOKENS each list
+// NAME:TOKEN pairs, with commas between them.
+data Options is cli.Cli {
+  listen: net.Address,  // where workers and operators connect
+}
+
+fn read_access() -> Access {
+  workers = config.tokens_from_env("WORKER_TOKENS")
+  operators = config.tokens_from_env("OPERATOR_TOKENS")
+  if workers.overlaps(operators) {
+    fail config.invalid("WORKER_TOKENS", "has an operator's token")
+  }
+
+  Access { workers, operators }
+}
+
+// Every worker is live from the start, so that the first to connect waits for the others.
+fn start_training(names: [Text]) -> Training {
+  var training = Training.new()
+  for text in names.sorted() {
+    name = Name.of(text) else fail config.invalid(
+      "WORKER_TOKENS",
+      "{text} isn't a name of up to 64 letters, digits, -, _ and .",
+    )
+
+    _ = training.join(name)
+  }
+
+  training
+}
+
+// The exit code is 2 for a bad setting, and 1 for any other failure.
+fn main() {
+  options = cli.read<Options>("parameter-server")
+  access = read_access()
+  with Hub = hub.State.new(start_training(access.workers.names())) {
+    has_listened = listener.serve(
+      options.listen.host,
+      options.listen.port,
+      talk.options,
+      port => Console.line("listening on {options.listen.line_with_port(port)}"),
+      connection => talk.handle_connection(edit connection, access),
+      talk.send_goodbye,
+    )
+    if not has_listened { tasks.quit(1) }
+  }
+}

@@ -1,0 +1,24 @@
+// Serves an operator who has signed in.
+import logging
+import server/listener
+import ./hub { Hub, Status }
+import ./protocol
+
+pub fn serve(edit connection: listener.Connection, operator: Str) {
+  logging.info("operator signed in", [("operator", "{operator}")])
+  connection.send("OK\n")
+  loop {
+    connection.mark_idle()  // A shutdown doesn't wait for a connection that is between requests.
+    line = connection.read_line(protocol.max_line_size)
+    request = protocol.parse_operator_request(line) else return connection.send("ERR bad_request\n")
+    connection.send(match request {
+      :status => status_reply(Hub.status())
+    })
+  }
+}
+
+fn status_reply(status: Status) -> Text {
+  var reply = "OK {status.version} {status.workers.size}\n"
+  for worker in status.workers { reply.add("{worker.name} {worker.clock}\n") }
+  reply
+}

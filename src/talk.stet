@@ -1,0 +1,45 @@
+// Handles a new connection: it checks who is calling, and hands over to the loop for that role.
+import net
+import server/auth_throttle
+import server/config
+import server/listener
+import ./operators
+import ./protocol
+
+pub data Access { workers: config.Tokens, operators: config.Tokens }
+
+pub const options: listener.Options = listener.Options { shutdown_timeout: 4s }
+
+// A line that isn't a request ends the connection, since the client may be speaking some other
+// protocol. So does a wrong token.
+pub fn handle_connection(edit connection: listener.Connection, access: Access) {
+  connection.mark_idle()
+  line = connection.read_line(protocol.max_line_size)
+  greeting = protocol.parse_greeting(line) else return connection.send("ERR bad_request\n")
+  match greeting {
+    :operator(token) => {
+      name = sign_in(edit connection, token, access.operators) else return
+      operators.serve(edit connection, name)
+    }
+  }
+}
+
+// Returns the name of the token's owner, or tells the client why not.
+fn sign_in(edit connection: listener.Connection, token: Str, tokens: config.Tokens) -> Text? {
+  match auth_throttle.verify_token_text(connection.socket, token, tokens) {
+    :valid(name) => return name
+    :invalid => connection.send("ERR denied\n")
+    :try_later => connection.send("ERR try_later\n")
+  }
+
+  none
+}
+
+// The listener calls this whenever a connection ends, unless handle_connection returned normally.
+pub fn send_goodbye(socket: net.Conn, reason: listener.EndReason) {
+  match reason {
+    :full => _ = Net.write(socket, "ERR try_later\n")
+    :too_long => _ = Net.write(socket, "ERR bad_request\n")
+    :draining | :idle | :stopped(_) | :closed | :aborted => {}
+  }
+}
