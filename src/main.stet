@@ -6,12 +6,14 @@ import server/config
 import server/listener
 import ./hub { Hub }
 import ./talk { Access }
-import ./training { Name, Training }
+import ./training { Name, Training, Version }
+import ./vectors { VectorSize }
 
 // Holds a model's parameters while workers train it. WORKER_TOKENS and OPERATOR_TOKENS each list
 // NAME:TOKEN pairs, with commas between them.
 data Options is cli.Cli {
-  listen: net.Address,  // where workers and operators connect
+  listen: net.Address,     // where workers and operators connect
+  parameters: VectorSize,  // how many parameters the model has
 }
 
 fn read_access() -> Access {
@@ -25,8 +27,8 @@ fn read_access() -> Access {
 }
 
 // Every worker is live from the start, so that the first to connect waits for the others.
-fn start_training(names: [Text]) -> Training {
-  var training = Training.new()
+fn start_training(version: Version, names: [Text]) -> Training {
+  var training = Training.new(version)
   for text in names.sorted() {
     name = Name.of(text) else fail config.invalid(
       "WORKER_TOKENS",
@@ -43,7 +45,8 @@ fn start_training(names: [Text]) -> Training {
 fn main() {
   options = cli.read<Options>("parameter-server")
   access = read_access()
-  with Hub = hub.State.new(start_training(access.workers.names())) {
+  zeros = Version { number: 0, parameters: Frozen.of(List.filled(options.parameters, F32(0))) }
+  with Hub = hub.State.new(start_training(zeros, access.workers.names())) {
     has_listened = listener.serve(
       options.listen.host,
       options.listen.port,

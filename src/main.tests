@@ -1,17 +1,22 @@
 // These tests run the real main on a simulated network and clock, so a wait takes no time and a
 // race can be repeated.
-import server/scenarios { checkpoint, run_command, send_sigterm, write_bytes }
+import server/scenarios { checkpoint, run_command, send_sigterm, start, wait, write_bytes }
+import ./vectors { Format }
 
 fn token(name: Str) -> Text { "{name}-0123456789abcdef" }
 
 const worker_tokens: Text = "WORKER_TOKENS=a:{token("a")},b:{token("b")},c:{token("c")}"
 const operator_tokens: Text = "OPERATOR_TOKENS=ann:{token("ann")}"
 
-// Starts a server whose workers are a, b and c, and signs in on the connection named "ann".
+const arguments = "--listen 127.0.0.1:8090 --parameters 2"
+
+// Starts a server whose workers are a, b and c, and signs everyone in on connections of their
+// names.
 fn with_server(scenario: fn()) {
-  settings: List<Str> = [worker_tokens, operator_tokens, "--listen", "127.0.0.1:8090"]
+  settings: List<Str> = [worker_tokens, operator_tokens] + arguments.words().list()
   scenarios.run(main, settings: settings, () => {
     expect send("ann", "OPERATOR {token("ann")}\n") == "OK\n"
+    for name in ["a", "b", "c"] { expect join(name, name) == "OK 0 2\n" }
     scenario()
   })
 }
@@ -19,6 +24,21 @@ fn with_server(scenario: fn()) {
 // Sends on the named connection, which stays open, and returns what arrives within a second.
 fn send(connection: Str, request: [u8]) -> Text {
   write_bytes(connection, request, 1s).bytes().utf8_lossy()
+}
+
+fn join(connection: Str, name: Str) -> Text { send(connection, "JOIN {token(name)}\n") }
+
+// Sends a request, and returns the reply's line, followed by its parameters as text.
+fn read_version(connection: Str, request: [u8], format: Format = :f32) -> Text {
+  reply = write_bytes(connection, request, 1s).bytes()
+  (line, rest) = reply.cut('\n')
+  if not line.starts_with("OK") { return reply.utf8_lossy() }
+  values = vectors.decode(rest else [], format) else panic("a parameter isn't finite")
+  "{line.utf8_lossy()} {values}"
+}
+
+fn pull(connection: Str, clock: Int, format: Format = :f32) -> Text {
+  read_version(connection, "PULL {clock} {format.name}\n", format)
 }
 
 // Expects this reply and nothing more, and then the end of the connection.
@@ -30,8 +50,27 @@ fn expect_last_reply(connection: Str, request: [u8], expected: Str) {
 
 // ## Signing in
 
-test "every configured worker is live from the start" with scenarios {
-  with_server(() => { expect send("ann", "STATUS\n") == "OK 0 3\na 0\nb 0\nc 0\n" })
+test "every configured worker is live before it connects" with scenarios {
+  with_server(() => {
+    start([])
+    expect send("x", "OPERATOR {token("ann")}\nSTATUS\n") == "OK\nOK 0 3\na 0\nb 0\nc 0\n"
+  })
+}
+
+test "only a worker's token signs in a worker, and it can't do an operator's work" with scenarios {
+  with_server(() => {
+    expect_last_reply("x", "PULL 0 f32\n", "ERR bad_request\n")
+    expect_last_reply("y", "JOIN {token("ann")}\nPULL 0 f32\n", "ERR denied\n")
+    expect_last_reply("a", "STATUS\n", "ERR bad_request\n")
+  })
+}
+
+test "a worker that joins again takes over from its old connection" with scenarios {
+  with_server(() => {
+    expect join("a again", "a") == "OK 0 2\n"
+    expect pull("a", 0) == "ERR replaced\n"
+    expect pull("a again", 0) == "OK 0 8 [0, 0]"
+  })
 }
 
 test "only an operator's token signs in an operator" with scenarios {
@@ -49,12 +88,30 @@ test "a line that isn't a request ends the connection" with scenarios {
   })
 }
 
+// ## Pulling
+
+test "a worker pulls the parameters for its own clock, in either format" with scenarios {
+  with_server(() => {
+    expect pull("a", 0) == "OK 0 8 [0, 0]"
+    expect pull("a", 0, :f16) == "OK 0 4 [0, 0]"
+    expect pull("a", 1) == "ERR wrong_clock\n"
+    expect_last_reply("a", each("PULL -1 f32\n", "PULL 0 f64\n", "PULL 0\n"), "ERR bad_request\n")
+  })
+}
+
+test "a worker may compute for hours between requests" with scenarios {
+  with_server(() => {
+    wait(5h)
+    expect pull("a", 0) == "OK 0 8 [0, 0]"
+  })
+}
+
 // ## Starting and stopping
 
 test "bad tokens stop the server from starting" with scenarios {
   scenarios.run(main, autostart: false, () => {
     tokens = each("", "WORKER_TOKENS=a:{token("ann")}", "WORKER_TOKENS=a/b:{token("a")}")
-    expect run_command("{tokens} {operator_tokens} --listen 127.0.0.1:8090").exit_code == 2
+    expect run_command("{tokens} {operator_tokens} {arguments}").exit_code == 2
   })
 }
 

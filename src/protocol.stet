@@ -1,16 +1,27 @@
 // Parses the line that begins each request. README.md lists the commands.
 must not panic
 
+import ./vectors { Format }
+
 pub const max_line_size = 1_024
 
 // A connection's first request.
-pub type Greeting = operator(token: Text)
+pub type Greeting = worker(token: Text) | operator(token: Text)
 
+pub type WorkerRequest = pull(clock: Int, format: Format)
 pub type OperatorRequest = status
 
 pub fn parse_greeting(line: [u8]) -> Greeting? {
   match (try line.utf8()).words().list() {
+    ["JOIN", token] => :worker(token)
     ["OPERATOR", token] => :operator(token)
+    else => none
+  }
+}
+
+pub fn parse_worker_request(line: [u8]) -> WorkerRequest? {
+  match (try line.utf8()).words().list() {
+    ["PULL", clock, format] => :pull(try clock.parse_digits(10), try Format.from_name(format))
     else => none
   }
 }

@@ -5,10 +5,15 @@ import server/config
 import server/listener
 import ./operators
 import ./protocol
+import ./training { Name }
+import ./workers
 
 pub data Access { workers: config.Tokens, operators: config.Tokens }
 
-pub const options: listener.Options = listener.Options { shutdown_timeout: 4s }
+// A worker is silent while it computes a gradient, which may take hours.
+const signed_in_idle_timeout = 24h
+
+pub const options: listener.Options = listener.Options { read_timeout: 60s, shutdown_timeout: 4s }
 
 // A line that isn't a request ends the connection, since the client may be speaking some other
 // protocol. So does a wrong token.
@@ -17,6 +22,10 @@ pub fn handle_connection(edit connection: listener.Connection, access: Access) {
   line = connection.read_line(protocol.max_line_size)
   greeting = protocol.parse_greeting(line) else return connection.send("ERR bad_request\n")
   match greeting {
+    :worker(token) => {
+      name = sign_in(edit connection, token, access.workers) else return
+      workers.serve(edit connection, Name.of(name) else panic("main checks the workers' names"))
+    }
     :operator(token) => {
       name = sign_in(edit connection, token, access.operators) else return
       operators.serve(edit connection, name)
@@ -27,7 +36,10 @@ pub fn handle_connection(edit connection: listener.Connection, access: Access) {
 // Returns the name of the token's owner, or tells the client why not.
 fn sign_in(edit connection: listener.Connection, token: Str, tokens: config.Tokens) -> Text? {
   match auth_throttle.verify_token_text(connection.socket, token, tokens) {
-    :valid(name) => return name
+    :valid(name) => {
+      connection.idle_timeout = signed_in_idle_timeout
+      return name
+    }
     :invalid => connection.send("ERR denied\n")
     :try_later => connection.send("ERR try_later\n")
   }

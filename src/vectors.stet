@@ -8,6 +8,9 @@ pub const max_size = 1 << 26
 // How many parameters a model has.
 pub type VectorSize = Int where 1 <= it <= max_size
 
+// It's shared, so that passing it between a connection and the server's state copies nothing.
+pub type Vector = Frozen<List<F32>>
+
 pub table Format | width: Size {
   f32            | 4
   f16            | 2

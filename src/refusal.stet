@@ -1,0 +1,6 @@
+// Why a request was refused. The client gets "ERR" and the case's name, and nothing has changed.
+pub type Refusal =
+  | not_live     // There's no live worker with that name.
+  | replaced     // The worker has since joined on another connection.
+  | wrong_clock  // That isn't the worker's clock.
+  | overflow     // A parameter is too large for the format.
