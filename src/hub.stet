@@ -1,10 +1,11 @@
 // The state that all connections share. Each method runs with no other task in between.
 must only panic explicitly
 
+import ./descent { Gradient }
 import ./refusal { Refusal }
-import ./training { Name, Training, Version }
+import ./training { AppliedClock, Name, Training, Version }
 
-pub shared port Hub = State { join, pull, status }
+pub shared port Hub = State { join, pull, push, status }
 
 pub type State {
   training: Training,
@@ -41,10 +42,16 @@ fn State.pull(self, session: Session, clock: Int) -> Version fails Refusal {
   @training.pull(session.name, clock)
 }
 
+fn State.push(edit self, session: Session, take gradient: Gradient) -> List<AppliedClock>
+    fails Refusal {
+  @check_session(session)
+  @training.push(session.name, gradient)
+}
+
 // ## Operators
 
 pub data Status { version: Int, workers: List<WorkerStatus> }
-pub data WorkerStatus { name: Name, clock: Int }
+pub data WorkerStatus { name: Name, clock: Int, loss: F64? }
 
 fn State.status(self) -> Status {
   Status {
@@ -52,6 +59,7 @@ fn State.status(self) -> Status {
     workers: @training.workers.map(worker => WorkerStatus {
       name: worker.name,
       clock: worker.clock,
+      loss: worker.loss,
     }),
   }
 }

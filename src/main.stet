@@ -4,16 +4,19 @@ import net
 import tasks
 import server/config
 import server/listener
+import ./descent { LearningRate }
 import ./hub { Hub }
 import ./talk { Access }
-import ./training { Name, Training, Version }
+import ./training { Name, Staleness, Training, Version }
 import ./vectors { VectorSize }
 
 // Holds a model's parameters while workers train it. WORKER_TOKENS and OPERATOR_TOKENS each list
 // NAME:TOKEN pairs, with commas between them.
 data Options is cli.Cli {
-  listen: net.Address,     // where workers and operators connect
-  parameters: VectorSize,  // how many parameters the model has
+  listen: net.Address,          // where workers and operators connect
+  parameters: VectorSize,       // how many parameters the model has
+  staleness: Staleness,         // how many clocks a worker may run ahead of the slowest
+  learning_rate: LearningRate,  // what each clock's mean gradient is multiplied by
 }
 
 fn read_access() -> Access {
@@ -27,8 +30,8 @@ fn read_access() -> Access {
 }
 
 // Every worker is live from the start, so that the first to connect waits for the others.
-fn start_training(version: Version, names: [Text]) -> Training {
-  var training = Training.new(version)
+fn start_training(options: Options, version: Version, names: [Text]) -> Training {
+  var training = Training.new(version, options.staleness, options.learning_rate)
   for text in names.sorted() {
     name = Name.of(text) else fail config.invalid(
       "WORKER_TOKENS",
@@ -46,7 +49,7 @@ fn main() {
   options = cli.read<Options>("parameter-server")
   access = read_access()
   zeros = Version { number: 0, parameters: Frozen.of(List.filled(options.parameters, F32(0))) }
-  with Hub = hub.State.new(start_training(zeros, access.workers.names())) {
+  with Hub = hub.State.new(start_training(options, zeros, access.workers.names())) {
     has_listened = listener.serve(
       options.listen.host,
       options.listen.port,

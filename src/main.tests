@@ -1,6 +1,6 @@
 // These tests run the real main on a simulated network and clock, so a wait takes no time and a
 // race can be repeated.
-import server/scenarios { checkpoint, run_command, send_sigterm, start, wait, write_bytes }
+import server/scenarios { checkpoint, close, run_command, send_sigterm, start, wait, write_bytes }
 import ./vectors { Format }
 
 fn token(name: Str) -> Text { "{name}-0123456789abcdef" }
@@ -8,7 +8,7 @@ fn token(name: Str) -> Text { "{name}-0123456789abcdef" }
 const worker_tokens: Text = "WORKER_TOKENS=a:{token("a")},b:{token("b")},c:{token("c")}"
 const operator_tokens: Text = "OPERATOR_TOKENS=ann:{token("ann")}"
 
-const arguments = "--listen 127.0.0.1:8090 --parameters 2"
+const arguments = "--listen 127.0.0.1:8090 --parameters 2 --staleness 1 --learning-rate 0.5"
 
 // Starts a server whose workers are a, b and c, and signs everyone in on connections of their
 // names.
@@ -41,6 +41,23 @@ fn pull(connection: Str, clock: Int, format: Format = :f32) -> Text {
   read_version(connection, "PULL {clock} {format.name}\n", format)
 }
 
+fn push_request(clock: Int, values: [F32], format: Format = :f32, loss: F64 = 1.0) -> List<u8> {
+  bytes = vectors.encode(values, format) else panic("the values don't fit")
+  concat(["PUSH {clock} {loss} {format.name} {bytes.size}\n", bytes])
+}
+
+fn push(
+  connection: Str,
+  clock: Int,
+  values: [F32],
+  format: Format = :f32,
+  loss: F64 = 1.0,
+) -> Text {
+  send(connection, push_request(clock, values, format, loss))
+}
+
+fn status() -> Text { send("ann", "STATUS\n") }
+
 // Expects this reply and nothing more, and then the end of the connection.
 fn expect_last_reply(connection: Str, request: [u8], expected: Str) {
   reply = write_bytes(connection, request, 1s)
@@ -53,7 +70,7 @@ fn expect_last_reply(connection: Str, request: [u8], expected: Str) {
 test "every configured worker is live before it connects" with scenarios {
   with_server(() => {
     start([])
-    expect send("x", "OPERATOR {token("ann")}\nSTATUS\n") == "OK\nOK 0 3\na 0\nb 0\nc 0\n"
+    expect send("x", "OPERATOR {token("ann")}\nSTATUS\n") == "OK\nOK 0 3\na 0 -\nb 0 -\nc 0 -\n"
   })
 }
 
@@ -69,6 +86,7 @@ test "a worker that joins again takes over from its old connection" with scenari
   with_server(() => {
     expect join("a again", "a") == "OK 0 2\n"
     expect pull("a", 0) == "ERR replaced\n"
+    expect push("a", 0, [1.0, 1.0]) == "ERR replaced\n"
     expect pull("a again", 0) == "OK 0 8 [0, 0]"
   })
 }
@@ -103,6 +121,64 @@ test "a worker may compute for hours between requests" with scenarios {
   with_server(() => {
     wait(5h)
     expect pull("a", 0) == "OK 0 8 [0, 0]"
+  })
+}
+
+// ## Pushing
+
+test "a clock is applied once every worker has pushed for it" with scenarios {
+  with_server(() => {
+    expect push("a", 0, [1.0, -3.0], loss: 0.25) == "OK 1\n"
+    expect push("b", 0, [2.0, 0.0], :f16, loss: 7.0) == "OK 1\n"
+    expect pull("a", 1) == "OK 0 8 [0, 0]"
+    expect status() == "OK 0 3\na 1 0.25\nb 1 7\nc 0 -\n"
+
+    // The gradient for clock 1 has no part in clock 0's average.
+    expect push("a", 1, [100.0, 100.0]) == "OK 2\n"
+    expect push("c", 0, [9.0, 0.0], loss: -2.5) == "OK 1\n"
+    expect pull("c", 1) == "OK 1 8 [-2, 0.5]"
+    expect pull("a", 2, :f16) == "OK 1 4 [-2, 0.5]"
+    expect status() == "OK 1 3\na 2 1\nb 1 7\nc 1 -2.5\n"
+  })
+}
+
+test "a push that's sent again, even on a new connection, counts once" with scenarios {
+  with_server(() => {
+    expect push("a", 0, [6.0, 6.0]) == "OK 1\n"
+    expect push("a", 0, [6.0, 6.0]) == "ERR wrong_clock\n"
+    expect join("a again", "a") == "OK 1 2\n"
+    expect push("a again", 0, [6.0, 6.0]) == "ERR wrong_clock\n"
+    for name in ["b", "c"] { expect push(name, 0, [0.0, 0.0]) == "OK 1\n" }
+    expect pull("b", 1) == "OK 1 8 [-1, -1]"
+  })
+}
+
+test "a worker can't skip a clock, or push for one that it couldn't have pulled" with scenarios {
+  with_server(() => {
+    expect push("a", each(1, Int.max_value()), [1.0, 1.0]) == "ERR wrong_clock\n"
+    expect push("a", 0, [1.0, 1.0]) == "OK 1\n"
+    expect push("a", 1, [1.0, 1.0]) == "OK 2\n"
+    expect push("a", 2, [1.0, 1.0]) == "ERR too_far_ahead\n"
+  })
+}
+
+test "a bad or unfinished gradient changes nothing" with scenarios {
+  with_server(() => {
+    infinity: List<u8> = [0, 0, 0, 0x7c]
+    expect send("a", concat(["PUSH 0 1 f16 4\n", infinity])) == "ERR not_finite\n"
+    expect_last_reply("a", push_request(0, [1.0, 2.0, 3.0]), "ERR wrong_size\n")
+    expect_last_reply("b", "PUSH 0 nan f16 4\nabcd", "ERR bad_request\n")
+    expect send("c", "PUSH 0 1 f32 8\nabcd") == ""
+    close("c")
+    expect status() == "OK 0 3\na 0 -\nb 0 -\nc 0 -\n"
+  })
+}
+
+test "parameters that are too large for 16 bits can only be pulled in 32" with scenarios {
+  with_server(() => {
+    for name in ["a", "b", "c"] { expect push(name, 0, [-140_000.0, 0.0]) == "OK 1\n" }
+    expect pull("a", 1, :f16) == "ERR overflow\n"
+    expect pull("a", 1) == "OK 1 8 [70000, 0]"
   })
 }
 

@@ -19,6 +19,10 @@ pub fn serve(edit connection: listener.Connection, operator: Str) {
 
 fn status_reply(status: Status) -> Text {
   var reply = "OK {status.version} {status.workers.size}\n"
-  for worker in status.workers { reply.add("{worker.name} {worker.clock}\n") }
+  for worker in status.workers {
+    loss = worker.loss.map(loss => "{loss}") else "-"
+    reply.add("{worker.name} {worker.clock} {loss}\n")
+  }
+
   reply
 }

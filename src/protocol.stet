@@ -8,7 +8,10 @@ pub const max_line_size = 1_024
 // A connection's first request.
 pub type Greeting = worker(token: Text) | operator(token: Text)
 
-pub type WorkerRequest = pull(clock: Int, format: Format)
+pub type WorkerRequest = pull(clock: Int, format: Format) | push(Push)
+
+// The line is followed by `byte_count` bytes, which are the gradient.
+pub data Push { clock: Int, loss: F64, format: Format, byte_count: Int }
 pub type OperatorRequest = status
 
 pub fn parse_greeting(line: [u8]) -> Greeting? {
@@ -22,6 +25,12 @@ pub fn parse_greeting(line: [u8]) -> Greeting? {
 pub fn parse_worker_request(line: [u8]) -> WorkerRequest? {
   match (try line.utf8()).words().list() {
     ["PULL", clock, format] => :pull(try clock.parse_digits(10), try Format.from_name(format))
+    ["PUSH", clock, loss, format, byte_count] => :push(Push {
+      clock: try clock.parse_digits(10),
+      loss: try loss.to_float(),
+      format: try Format.from_name(format),
+      byte_count: try byte_count.parse_digits(10),
+    })
     else => none
   }
 }

@@ -1,6 +1,9 @@
 // Why a request was refused. The client gets "ERR" and the case's name, and nothing has changed.
 pub type Refusal =
-  | not_live     // There's no live worker with that name.
-  | replaced     // The worker has since joined on another connection.
-  | wrong_clock  // That isn't the worker's clock.
-  | overflow     // A parameter is too large for the format.
+  | not_live       // There's no live worker with that name.
+  | replaced       // The worker has since joined on another connection.
+  | wrong_clock    // That isn't the worker's clock.
+  | too_far_ahead  // The worker is more than s clocks ahead of the slowest one.
+  | wrong_size     // The gradient doesn't have one value for each parameter.
+  | not_finite     // The gradient has an infinity or a NaN.
+  | overflow       // A parameter is too large for the format.

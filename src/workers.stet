@@ -1,8 +1,9 @@
 // Serves a worker that has signed in.
 import logging
 import server/listener
+import ./descent { Gradient }
 import ./hub { Hub, Session }
-import ./protocol
+import ./protocol { Push }
 import ./refusal { Refusal }
 import ./training { Name }
 import ./vectors { Format }
@@ -17,6 +18,14 @@ pub fn serve(edit connection: listener.Connection, name: Name) {
     request = protocol.parse_worker_request(line) else return connection.send("ERR bad_request\n")
     match request {
       :pull(clock, format) => pull(edit connection, welcome.session, clock, format)
+      :push(header) => {
+        // A gradient of the wrong size isn't read, so the next request couldn't be found.
+        if header.byte_count != welcome.size * header.format.width {
+          return connection.send("ERR {Refusal.wrong_size.name}\n")
+        }
+
+        push(edit connection, welcome.session, header)
+      }
     } catch Refusal(reason) {
       connection.send("ERR {reason.name}\n")
     }
@@ -29,4 +38,16 @@ fn pull(edit connection: listener.Connection, session: Session, clock: Int, form
   bytes = vectors.encode(version.parameters.value, format) else fail Refusal.overflow
   connection.send("OK {version.number} {bytes.size}\n")
   connection.send(bytes)
+}
+
+fn push(edit connection: listener.Connection, session: Session, header: Push) {
+  bytes = connection.read_exact(header.byte_count)
+  values = vectors.decode(bytes, header.format) else fail Refusal.not_finite
+  _ = Hub.push(session, Gradient {
+    clock: header.clock,
+    loss: header.loss,
+    values: Frozen.of(values),
+  })
+
+  connection.send("OK {header.clock + 1}\n")
 }
