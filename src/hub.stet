@@ -1,16 +1,18 @@
 // The state that all connections share. Each method runs with no other task in between.
 must only panic explicitly
 
+import server/waiters { Waiters }
 import ./descent { Gradient }
 import ./refusal { Refusal }
 import ./training { AppliedClock, Name, Training, Version }
 
-pub shared port Hub = State { join, pull, push, status }
+pub shared port Hub = State { join, answer_waiter, pull, push, status }
 
 pub type State {
   training: Training,
-  latest_sessions: Map<Name, Int> = Map(),
+  latest_sessions: Map<Name, Session> = Map(),
   session_count: Int = 0,
+  waiters: Waiters = Waiters.new(),
 }
 
 pub fn State.new(take training: Training) -> State { State { training } }
@@ -21,20 +23,44 @@ pub fn State.new(take training: Training) -> State { State { training } }
 // process that was given up for dead can't push in the place of the one that replaced it.
 pub type Session { pub readonly name: Name, number: Int }
 
+// Each session waits in a queue of its own, since each waits for something different.
+pub fn Session.queue(self) -> Text { "{@number}" }
+
 pub data Welcome { session: Session, clock: Int, size: Size }
 
 fn State.join(edit self, name: Name) -> Welcome {
   @session_count += 1
-  @latest_sessions[name] = @session_count
-  Welcome {
-    session: Session { name, number: @session_count },
-    clock: @training.join(name),
-    size: @training.version.parameters.size,
-  }
+  session = Session { name, number: @session_count }
+  if @latest_sessions.get(name) is some(replaced) { @waiters.wake(replaced.queue(), 1) }
+  @latest_sessions[name] = session
+  Welcome { session, clock: @training.join(name), size: @training.version.parameters.size }
 }
 
 fn State.check_session(self, session: Session) {
-  if @latest_sessions.get(session.name) != session.number { fail Refusal.replaced }
+  if @latest_sessions.get(session.name) != session { fail Refusal.replaced }
+}
+
+// A pull waits for as long as it would be refused for being too far ahead, and for nothing else.
+fn State.must_wait(self, session: Session, clock: Int) -> Bool {
+  _ = @pull(session, clock) catch reason { return reason is :too_far_ahead }
+  false
+}
+
+fn State.answer_waiter(
+  edit self,
+  session: Session,
+  clock: Int,
+  query: waiters.Query,
+) -> waiters.Reply {
+  available: Size = if @must_wait(session, clock) { 0 } else { 1 }
+  @waiters.answer(query, _ => available)
+}
+
+fn State.wake_workers_within_bound(edit self) {
+  for worker in @training.workers {
+    if @training.is_too_far_ahead(worker.clock) { continue }
+    if @latest_sessions.get(worker.name) is some(session) { @waiters.wake(session.queue(), 1) }
+  }
 }
 
 fn State.pull(self, session: Session, clock: Int) -> Version fails Refusal {
@@ -45,7 +71,9 @@ fn State.pull(self, session: Session, clock: Int) -> Version fails Refusal {
 fn State.push(edit self, session: Session, take gradient: Gradient) -> List<AppliedClock>
     fails Refusal {
   @check_session(session)
-  @training.push(session.name, gradient)
+  applied = @training.push(session.name, gradient)
+  if not applied.is_empty() { @wake_workers_within_bound() }
+  applied
 }
 
 // ## Operators

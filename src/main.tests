@@ -8,12 +8,14 @@ fn token(name: Str) -> Text { "{name}-0123456789abcdef" }
 const worker_tokens: Text = "WORKER_TOKENS=a:{token("a")},b:{token("b")},c:{token("c")}"
 const operator_tokens: Text = "OPERATOR_TOKENS=ann:{token("ann")}"
 
-const arguments = "--listen 127.0.0.1:8090 --parameters 2 --staleness 1 --learning-rate 0.5"
+const arguments = "--listen 127.0.0.1:8090 --parameters 2 --learning-rate 0.5"
 
 // Starts a server whose workers are a, b and c, and signs everyone in on connections of their
 // names.
-fn with_server(scenario: fn()) {
-  settings: List<Str> = [worker_tokens, operator_tokens] + arguments.words().list()
+fn with_server(staleness: Int = 1, scenario: fn()) {
+  staleness_option = "--staleness={staleness}"
+  settings: List<Str> =
+    [worker_tokens, operator_tokens, staleness_option] + arguments.words().list()
   scenarios.run(main, settings: settings, () => {
     expect send("ann", "OPERATOR {token("ann")}\n") == "OK\n"
     for name in ["a", "b", "c"] { expect join(name, name) == "OK 0 2\n" }
@@ -29,8 +31,13 @@ fn send(connection: Str, request: [u8]) -> Text {
 fn join(connection: Str, name: Str) -> Text { send(connection, "JOIN {token(name)}\n") }
 
 // Sends a request, and returns the reply's line, followed by its parameters as text.
-fn read_version(connection: Str, request: [u8], format: Format = :f32) -> Text {
-  reply = write_bytes(connection, request, 1s).bytes()
+fn read_version(
+  connection: Str,
+  request: [u8],
+  format: Format = :f32,
+  timeout: Duration = 1s,
+) -> Text {
+  reply = write_bytes(connection, request, timeout).bytes()
   (line, rest) = reply.cut('\n')
   if not line.starts_with("OK") { return reply.utf8_lossy() }
   values = vectors.decode(rest else [], format) else panic("a parameter isn't finite")
@@ -55,6 +62,16 @@ fn push(
 ) -> Text {
   send(connection, push_request(clock, values, format, loss))
 }
+
+// Takes a worker from clock 0 to clock 2, where its pull has to wait for the others.
+fn run_ahead(name: Str) {
+  expect push(name, 0, [6.0, 0.0]) == "OK 1\n"
+  expect push(name, 1, [0.0, 6.0]) == "OK 2\n"
+  expect pull(name, 2) == ""
+}
+
+// Returns what has already been sent, so a wake that comes late is missed.
+fn receive_version(connection: Str) -> Text { read_version(connection, "", timeout: 10ms) }
 
 fn status() -> Text { send("ann", "STATUS\n") }
 
@@ -182,12 +199,62 @@ test "parameters that are too large for 16 bits can only be pulled in 32" with s
   })
 }
 
+// ## Waiting
+
+test "a worker that's too far ahead waits until the slowest one catches up" with scenarios {
+  with_server(() => {
+    run_ahead("a")
+    run_ahead("b")
+    wait(5m)
+    expect pull("c", 0) == "OK 0 8 [0, 0]"
+    expect receive_version("a") == ""
+    expect push("c", 0, [0.0, 0.0]) == "OK 1\n"
+    expect receive_version("a") == "OK 1 8 [-2, 0]"
+    expect receive_version("b") == "OK 1 8 [-2, 0]"
+  })
+}
+
+test "with a staleness of 0, workers go in step" with scenarios {
+  with_server(staleness: 0, () => {
+    // The push is answered although the pull behind it waits.
+    expect send("a", concat([push_request(0, [6.0, 0.0]), "PULL 1 f32\n"])) == "OK 1\n"
+    expect push("b", 0, [0.0, 0.0]) == "OK 1\n"
+    expect receive_version("a") == ""
+    expect push("c", 0, [0.0, 0.0]) == "OK 1\n"
+    expect receive_version("a") == "OK 1 8 [-1, 0]"
+  })
+}
+
+test "a worker that disconnects still holds the others back, and can carry on" with scenarios {
+  with_server(() => {
+    close("c")
+    run_ahead("a")
+    run_ahead("b")
+    close("b")
+    expect join("c", "c") == "OK 0 2\n"
+    expect receive_version("a") == ""
+    expect push("c", 0, [0.0, 0.0]) == "OK 1\n"
+    expect receive_version("a") == "OK 1 8 [-2, 0]"
+    expect join("b", "b") == "OK 2 2\n"
+    expect pull("b", 2) == "OK 1 8 [-2, 0]"
+  })
+}
+
+test "a waiting pull ends when its worker joins again" with scenarios {
+  with_server(() => {
+    run_ahead("a")
+    expect join("a again", "a") == "OK 2 2\n"
+    expect receive_version("a") == "ERR replaced\n"
+    expect pull("a again", 2) == ""
+  })
+}
+
 // ## Starting and stopping
 
 test "bad tokens stop the server from starting" with scenarios {
   scenarios.run(main, autostart: false, () => {
     tokens = each("", "WORKER_TOKENS=a:{token("ann")}", "WORKER_TOKENS=a/b:{token("a")}")
-    expect run_command("{tokens} {operator_tokens} {arguments}").exit_code == 2
+    expect run_command("{tokens} {operator_tokens} {arguments} --staleness 1").exit_code == 2
   })
 }
 
@@ -197,5 +264,15 @@ test "a shutdown doesn't wait for an idle client" with scenarios {
     send_sigterm()
     expect since.exit_codes() == [0]
     expect checkpoint().at - since.at < 1000
+  })
+}
+
+test "a shutdown ends a waiting pull without giving it parameters" with scenarios {
+  with_server(() => {
+    run_ahead("a")
+    since = checkpoint()
+    send_sigterm()
+    expect since.exit_codes() == [0]
+    expect receive_version("a") == "ERR stopping\n"
   })
 }

@@ -7,3 +7,4 @@ pub type Refusal =
   | wrong_size     // The gradient doesn't have one value for each parameter.
   | not_finite     // The gradient has an infinity or a NaN.
   | overflow       // A parameter is too large for the format.
+  | stopping       // The server began to shut down while the pull was waiting.

@@ -61,8 +61,12 @@ pub fn Training.join(edit self, name: Name) -> Int {
 fn Training.admit(self, name: Str, clock: Int) -> Size {
   index = @find(name) else fail Refusal.not_live
   if clock != @workers[index].clock { fail Refusal.wrong_clock }
-  if clock - @version.number > @staleness { fail Refusal.too_far_ahead }
+  if @is_too_far_ahead(clock) { fail Refusal.too_far_ahead }
   index
+}
+
+pub fn Training.is_too_far_ahead(self, clock: Int) -> Bool {
+  i128(clock) - @version.number > @staleness
 }
 
 pub fn Training.pull(self, name: Str, clock: Int) -> Version {

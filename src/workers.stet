@@ -1,6 +1,7 @@
 // Serves a worker that has signed in.
 import logging
 import server/listener
+import server/waiters
 import ./descent { Gradient }
 import ./hub { Hub, Session }
 import ./protocol { Push }
@@ -33,11 +34,25 @@ pub fn serve(edit connection: listener.Connection, name: Name) {
 }
 
 fn pull(edit connection: listener.Connection, session: Session, clock: Int, format: Format) {
+  wait_until_within_bound(edit connection, session, clock)
   version = Hub.pull(session, clock)
   connection.reserve_memory(version.parameters.size * format.width)
   bytes = vectors.encode(version.parameters.value, format) else fail Refusal.overflow
   connection.send("OK {version.number} {bytes.size}\n")
   connection.send(bytes)
+}
+
+// The slowest clock never goes down, so the worker stays within the bound once this has returned.
+fn wait_until_within_bound(edit connection: listener.Connection, session: Session, clock: Int) {
+  turn = waiters.wait_in_queue(
+    edit connection,
+    [session.queue()],
+    forever,
+    waiters.WaitOptions {},
+    query => Hub.answer_waiter(session, clock, query),
+    _ => some(true),
+  )
+  if turn is none { fail Refusal.stopping }
 }
 
 fn push(edit connection: listener.Connection, session: Session, header: Push) {
