@@ -4,9 +4,9 @@ must only panic explicitly
 import server/waiters { Waiters }
 import ./descent { Gradient }
 import ./refusal { Refusal }
-import ./training { AppliedClock, Name, Training, Version }
+import ./training { AppliedClock, Name, Removal, Training, Version }
 
-pub shared port Hub = State { join, answer_waiter, pull, push, status }
+pub shared port Hub = State { join, answer_waiter, pull, push, status, remove }
 
 pub type State {
   training: Training,
@@ -31,7 +31,7 @@ pub data Welcome { session: Session, clock: Int, size: Size }
 fn State.join(edit self, name: Name) -> Welcome {
   @session_count += 1
   session = Session { name, number: @session_count }
-  if @latest_sessions.get(name) is some(replaced) { @waiters.wake(replaced.queue(), 1) }
+  @wake(name)  // The session that this one replaces may be waiting.
   @latest_sessions[name] = session
   Welcome { session, clock: @training.join(name), size: @training.version.parameters.size }
 }
@@ -56,11 +56,13 @@ fn State.answer_waiter(
   @waiters.answer(query, _ => available)
 }
 
+fn State.wake(edit self, name: Str) {
+  if @latest_sessions.get(name) is some(session) { @waiters.wake(session.queue(), 1) }
+}
+
 fn State.wake_workers_within_bound(edit self) {
-  for worker in @training.workers {
-    if @training.is_too_far_ahead(worker.clock) { continue }
-    if @latest_sessions.get(worker.name) is some(session) { @waiters.wake(session.queue(), 1) }
-  }
+  within_bound = @training.workers.filter(worker => not @training.is_too_far_ahead(worker.clock))
+  for worker in within_bound { @wake(worker.name) }
 }
 
 fn State.pull(self, session: Session, clock: Int) -> Version fails Refusal {
@@ -90,4 +92,11 @@ fn State.status(self) -> Status {
       loss: worker.loss,
     }),
   }
+}
+
+fn State.remove(edit self, name: Name) -> Removal fails Refusal {
+  removal = @training.remove(name)
+  @wake(name)
+  @wake_workers_within_bound()
+  removal
 }

@@ -73,6 +73,8 @@ fn run_ahead(name: Str) {
 // Returns what has already been sent, so a wake that comes late is missed.
 fn receive_version(connection: Str) -> Text { read_version(connection, "", timeout: 10ms) }
 
+fn remove(name: Str) -> Text { send("ann", "REMOVE {name}\n") }
+
 fn status() -> Text { send("ann", "STATUS\n") }
 
 // Expects this reply and nothing more, and then the end of the connection.
@@ -95,7 +97,7 @@ test "only a worker's token signs in a worker, and it can't do an operator's wor
   with_server(() => {
     expect_last_reply("x", "PULL 0 f32\n", "ERR bad_request\n")
     expect_last_reply("y", "JOIN {token("ann")}\nPULL 0 f32\n", "ERR denied\n")
-    expect_last_reply("a", "STATUS\n", "ERR bad_request\n")
+    expect_last_reply("a", each("STATUS\n", "REMOVE b\n"), "ERR bad_request\n")
   })
 }
 
@@ -246,6 +248,44 @@ test "a waiting pull ends when its worker joins again" with scenarios {
     expect join("a again", "a") == "OK 2 2\n"
     expect receive_version("a") == "ERR replaced\n"
     expect pull("a again", 2) == ""
+  })
+}
+
+// ## Removing
+
+test "removing the slowest worker applies the clocks that waited for it" with scenarios {
+  with_server(() => {
+    run_ahead("a")
+    run_ahead("b")
+    expect remove("c") == "OK\n"
+    expect receive_version("a") == "OK 2 8 [-3, -3]"
+    expect receive_version("b") == "OK 2 8 [-3, -3]"
+    expect status() == "OK 2 2\na 2 1\nb 2 1\n"
+    expect remove(each("c", "nobody")) == "ERR not_live\n"
+  })
+}
+
+test "a removed worker's waiting pull ends, and its open gradients don't count" with scenarios {
+  with_server(() => {
+    run_ahead("a")
+    expect remove("a") == "OK\n"
+    expect receive_version("a") == "ERR not_live\n"
+    expect push("a", 2, [1.0, 1.0]) == "ERR not_live\n"
+    expect push("b", 0, [0.0, 1.0]) == "OK 1\n"
+    expect push("c", 0, [0.0, 3.0]) == "OK 1\n"
+    expect pull("b", 1) == "OK 1 8 [0, -1]"
+  })
+}
+
+test "a removed worker comes back at the slowest clock, even if nobody was left" with scenarios {
+  with_server(() => {
+    for name in ["a", "b"] { expect remove(name) == "OK\n" }
+    expect push("c", 0, [2.0, 2.0]) == "OK 1\n"
+    expect remove("c") == "OK\n"
+    expect status() == "OK 1 0\n"
+    expect join("a again", "a") == "OK 1 2\n"
+    expect push("a", 1, [2.0, 2.0]) == "ERR replaced\n"
+    expect pull("a again", 1) == "OK 1 8 [-1, -1]"
   })
 }
 

@@ -3,6 +3,8 @@ import logging
 import server/listener
 import ./hub { Hub, Status }
 import ./protocol
+import ./refusal { Refusal }
+import ./training { Name }
 
 pub fn serve(edit connection: listener.Connection, operator: Str) {
   logging.info("operator signed in", [("operator", "{operator}")])
@@ -11,10 +13,20 @@ pub fn serve(edit connection: listener.Connection, operator: Str) {
     connection.mark_idle()  // A shutdown doesn't wait for a connection that is between requests.
     line = connection.read_line(protocol.max_line_size)
     request = protocol.parse_operator_request(line) else return connection.send("ERR bad_request\n")
-    connection.send(match request {
+    reply = match request {
       :status => status_reply(Hub.status())
-    })
+      :remove(worker) => remove(worker)
+    } catch Refusal(reason) {
+      "ERR {reason.name}\n"
+    }
+
+    connection.send(reply)
   }
+}
+
+fn remove(worker: Name) -> Text {
+  _ = Hub.remove(worker)
+  "OK\n"
 }
 
 fn status_reply(status: Status) -> Text {

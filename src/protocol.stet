@@ -1,6 +1,7 @@
 // Parses the line that begins each request. README.md lists the commands.
 must not panic
 
+import ./training { Name }
 import ./vectors { Format }
 
 pub const max_line_size = 1_024
@@ -12,7 +13,7 @@ pub type WorkerRequest = pull(clock: Int, format: Format) | push(Push)
 
 // The line is followed by `byte_count` bytes, which are the gradient.
 pub data Push { clock: Int, loss: F64, format: Format, byte_count: Int }
-pub type OperatorRequest = status
+pub type OperatorRequest = status | remove(worker: Name)
 
 pub fn parse_greeting(line: [u8]) -> Greeting? {
   match (try line.utf8()).words().list() {
@@ -38,6 +39,7 @@ pub fn parse_worker_request(line: [u8]) -> WorkerRequest? {
 pub fn parse_operator_request(line: [u8]) -> OperatorRequest? {
   match (try line.utf8()).words().list() {
     ["STATUS"] => :status
+    ["REMOVE", worker] => :remove(try Name.of(worker))
     else => none
   }
 }

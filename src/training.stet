@@ -50,7 +50,8 @@ pub fn Training.new(version: Version, staleness: Staleness, rate: LearningRate) 
 
 fn Training.find(self, name: Str) -> Size? { @workers.find_where(worker => worker.name == name) }
 
-// Makes a worker live if it isn't, and returns its clock.
+// Makes a worker live if it isn't, and returns its clock. One that was removed comes back at the
+// slowest clock, since the earlier ones have been applied without it.
 pub fn Training.join(edit self, name: Name) -> Int {
   if @find(name) is some(index) { return @workers[index].clock }
   @workers.push(Worker { name, clock: @version.number })
@@ -84,6 +85,16 @@ pub fn Training.push(edit self, name: Str, take gradient: Gradient) -> List<Appl
   worker.loss = gradient.loss
   worker.pending.push(gradient)
   apply_complete_clocks(edit @version, edit @workers, @rate)
+}
+
+pub data Removal { clock: Int, dropped_gradients: Size, applied: List<AppliedClock> }
+
+// Stops waiting for a worker, and drops its gradients for the clocks that are still open.
+pub fn Training.remove(edit self, name: Str) -> Removal {
+  index = @find(name) else fail Refusal.not_live
+  worker = @workers.remove(index)
+  applied = apply_complete_clocks(edit @version, edit @workers, @rate)
+  Removal { clock: worker.clock, dropped_gradients: worker.pending.size, applied }
 }
 
 // Applies, in order, each clock that all of the workers have pushed for.
