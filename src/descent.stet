@@ -10,18 +10,45 @@ pub data Gradient { clock: Int, loss: F64, values: Vector }
 // What a step averaged, for the log.
 pub data Averages { gradient_count: Size, loss: F64, gradient_norm: F64 }
 
+spec fn total_at(gradients: [Gradient], index: Int) -> F64 {
+  last = gradients.last() else return 0.0
+  total_at(gradients[..gradients.size - 1], index) + F64(last.values.value.get(index) else 0.0)
+}
+
+// A parameter, less the rate times the mean of the gradients at its position.
+spec fn moved(parameter: F32, index: Int, gradients: [Gradient], rate: F64) -> F32 {
+  count = min(gradients.size, Int.max_value())  // Only a proof's list can be longer than that.
+  F32(F64(parameter) - rate * (total_at(gradients, index) / F64(count)))
+}
+
+pub spec fn stepped(parameters: [F32], gradients: [Gradient], rate: F64) -> [F32] {
+  claim result.size == parameters.size
+
+  range_list(0, parameters.size).map(index => moved(parameters[index], index, gradients, rate))
+}
+
 // Moves each parameter against the mean of the gradients. The sums are in 64 bits, where they
 // can't overflow, and each parameter is rounded to 32 bits once.
 pub fn step(parameters: [F32], gradients: [Gradient], rate: LearningRate) -> (List<F32>, Averages) {
   require gradients.size > 0
   require every gradient in gradients { gradient.values.size == parameters.size }
 
+  claim identical(result.0, stepped(parameters, gradients, rate))
+
   count = F64(gradients.size)
   var next = List<F32>(), squares = 0.0
   next.reserve(parameters.size)
   for index, parameter in parameters {
+    invariant next.size == index
+    invariant every i in 0..index { identical(next[i], moved(parameters[i], i, gradients, rate)) }
+
     var total = 0.0
-    for gradient in gradients { total += F64(gradient.values[index]) }
+    for done, gradient in gradients {
+      invariant identical(total, total_at(gradients[..done], index))
+
+      total += F64(gradient.values[index])
+    }
+
     mean = total / count
     squares += mean * mean
     next.push(F32(F64(parameter) - rate * mean))

@@ -70,8 +70,7 @@ fn State.pull(self, session: Session, clock: Int) -> Version fails Refusal {
   @training.pull(session.name, clock)
 }
 
-fn State.push(edit self, session: Session, take gradient: Gradient) -> List<AppliedClock>
-    fails Refusal {
+fn State.push(edit self, session: Session, gradient: Gradient) -> List<AppliedClock> fails Refusal {
   @check_session(session)
   applied = @training.push(session.name, gradient)
   if not applied.is_empty() { @wake_workers_within_bound() }

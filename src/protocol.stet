@@ -1,5 +1,5 @@
 // Parses the line that begins each request. README.md lists the commands.
-must not panic
+must only panic explicitly
 
 import ./training { Name }
 import ./vectors { Format }

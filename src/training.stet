@@ -44,15 +44,77 @@ pub type Training {
     every j in 0..i { @workers[i].name != @workers[j].name }
   }
 
+  // No live worker is behind the version, and the slowest is level with it.
+  claim every worker in @workers { holds_open_clocks(worker, @version) }
+  claim @workers.is_empty() or any worker in @workers { worker.clock == @version.number }
+
+  // This bounds the memory that open gradients take.
+  claim every worker in @workers { worker.pending.size <= @staleness + 1 }
+
 pub fn Training.new(version: Version, staleness: Staleness, rate: LearningRate) -> Training {
   Training { version, staleness, rate }
 }
+
+// ## Terms for the claims
+
+spec fn Training.has_worker_at(self, name: Str, clock: Int) -> Bool {
+  any worker in @workers { worker.name == name and worker.clock == clock }
+}
+
+spec fn Training.is_within_bound(self, clock: Int) -> Bool {
+  every worker in @workers { clock <= worker.clock + @staleness }
+}
+
+spec fn names_of(workers: [Worker]) -> [Text] { workers.map(worker => worker.name) }
+
+// The worker holds one gradient for each clock from the version's up to its own, and no other.
+spec fn holds_open_clocks(worker: Worker, version: Version) -> Bool {
+  worker.clock == version.number + worker.pending.size
+    and every offset, gradient in worker.pending {
+      gradient.clock == version.number + offset and gradient.values.size == version.parameters.size
+    }
+}
+
+// The parameters after a step for each of the first `count` open clocks. Each queue is one worker's
+// open gradients, and a step averages one gradient from every queue.
+spec fn trained(parameters: [F32], queues: [[Gradient]], rate: F64, count: Int) -> [F32] {
+  if count <= 0 or any queue in queues { queue.size < count } { return parameters }
+  earlier = trained(parameters, queues, rate, count - 1)
+  descent.stepped(earlier, queues.map(queue => queue[count - 1]), rate)
+}
+
+spec fn queues_of(workers: [Worker]) -> [[Gradient]] { workers.map(worker => worker.pending[..]) }
+
+// Whether `version` and `workers` are what's left after some clocks of `queues` have been applied
+// to `before`. Every gradient has either been used once or is still in its worker's queue.
+spec fn follows(
+  version: Version,
+  workers: [Worker],
+  before: Version,
+  queues: [[Gradient]],
+  rate: F64,
+) -> Bool {
+  count = version.number - before.number
+  count >= 0
+    and identical(version.parameters.value, trained(before.parameters.value, queues, rate, count))
+    and workers.size == queues.size
+    and every i, queue in queues {
+      count <= queue.size and identical(workers[i].pending, queue[count..])
+    }
+}
+
+// ## Joining, pulling, pushing and removing
 
 fn Training.find(self, name: Str) -> Size? { @workers.find_where(worker => worker.name == name) }
 
 // Makes a worker live if it isn't, and returns its clock. One that was removed comes back at the
 // slowest clock, since the earlier ones have been applied without it.
 pub fn Training.join(edit self, name: Name) -> Int {
+  claim @has_worker_at(name, result)
+  claim identical(@version, old @version)
+  claim identical(@workers, old @workers)
+    or identical(@workers, old @workers + [Worker { name, clock: @version.number }])
+
   if @find(name) is some(index) { return @workers[index].clock }
   @workers.push(Worker { name, clock: @version.number })
   @version.number
@@ -60,6 +122,11 @@ pub fn Training.join(edit self, name: Name) -> Int {
 
 // Returns the worker's position, if it may pull and push for this clock now.
 fn Training.admit(self, name: Str, clock: Int) -> Size {
+  claim succeeds == (@has_worker_at(name, clock) and @is_within_bound(clock))
+  claim if succeeds {
+    result < @workers.size and @workers[result].name == name and @workers[result].clock == clock
+  }
+
   index = @find(name) else fail Refusal.not_live
   if clock != @workers[index].clock { fail Refusal.wrong_clock }
   if @is_too_far_ahead(clock) { fail Refusal.too_far_ahead }
@@ -71,12 +138,36 @@ pub fn Training.is_too_far_ahead(self, clock: Int) -> Bool {
 }
 
 pub fn Training.pull(self, name: Str, clock: Int) -> Version {
+  // A live worker gets parameters exactly when it's at most s clocks ahead of every other.
+  claim succeeds == (@has_worker_at(name, clock) and @is_within_bound(clock))
+
+  // They're the newest, and never miss more than the last s clocks.
+  claim if succeeds {
+    identical(result, @version) and clock - @staleness <= result.number <= clock
+  }
+
   _ = @admit(name, clock)
   @version
 }
 
 // Takes a worker's gradient and moves it to its next clock. Returns the clocks that this completed.
-pub fn Training.push(edit self, name: Str, take gradient: Gradient) -> List<AppliedClock> {
+pub fn Training.push(edit self, name: Str, gradient: Gradient) -> List<AppliedClock> {
+  claim succeeds
+    == (old @has_worker_at(name, gradient.clock)
+      and old @is_within_bound(gradient.clock)
+      and gradient.values.size == old @version.parameters.size)
+  claim if fails { identical(self, old self) }
+  claim names_of(@workers) == names_of(old @workers)
+
+  // The gradient goes to the end of that worker's queue, and nowhere else.
+  spec queues = (old @workers).map(worker => if worker.name == name {
+    worker.pending[..] + [gradient]
+  } else {
+    worker.pending[..]
+  })
+
+  claim if succeeds { follows(@version, @workers, old @version, queues, @rate) }
+
   index = @admit(name, gradient.clock)
   if gradient.values.size != @version.parameters.size { fail Refusal.wrong_size }
 
@@ -91,6 +182,22 @@ pub data Removal { clock: Int, dropped_gradients: Size, applied: List<AppliedClo
 
 // Stops waiting for a worker, and drops its gradients for the clocks that are still open.
 pub fn Training.remove(edit self, name: Str) -> Removal {
+  claim succeeds == any worker in old @workers { worker.name == name }
+  claim if fails { identical(self, old self) }
+
+  // The slowest clock doesn't go down.
+  claim @version.number >= old @version.number
+
+  // Only the other workers' gradients count from here on.
+  claim if succeeds {
+    any index, worker in old @workers {
+      others = (old @workers)[..index] + (old @workers)[index + 1..]
+      worker.name == name
+        and names_of(@workers) == names_of(others)
+        and follows(@version, @workers, old @version, queues_of(others), @rate)
+    }
+  }
+
   index = @find(name) else fail Refusal.not_live
   worker = @workers.remove(index)
   applied = apply_complete_clocks(edit @version, edit @workers, @rate)
@@ -103,9 +210,28 @@ fn apply_complete_clocks(
   edit workers: [Worker],
   rate: LearningRate,
 ) -> List<AppliedClock> {
+  proved require every worker in workers { holds_open_clocks(worker, version) }
+
+  claim follows(version, workers, old version, queues_of(old workers), rate)
+  claim version.parameters.size == (old version).parameters.size
+  claim every i, worker in workers {
+    worker.name == (old workers)[i].name and worker.clock == (old workers)[i].clock
+  }
+
+  claim every worker in workers { holds_open_clocks(worker, version) }
+  claim workers.is_empty() or any worker in workers { worker.clock == version.number }
+  claim if workers.is_empty() { identical(version, old version) }
+
   count = workers.map(worker => worker.pending.size).min() else return []
   var applied = List<AppliedClock>()
   for offset in 0..count {
+    invariant version.number == old version.number + offset
+    invariant version.parameters.size == (old version).parameters.size
+    invariant identical(
+      version.parameters.value,
+      trained((old version).parameters.value, queues_of(workers), rate, offset),
+    )
+
     gradients = workers.map(worker => worker.pending[offset])
     (parameters, averages) = descent.step(version.parameters.value, gradients, rate)
     applied.push(AppliedClock { clock: version.number, averages })
