@@ -2,6 +2,7 @@
 import logging
 import server/listener
 import ./hub { Hub, Status }
+import ./progress
 import ./protocol
 import ./refusal { Refusal }
 import ./training { Name }
@@ -15,7 +16,7 @@ pub fn serve(edit connection: listener.Connection, operator: Str) {
     request = protocol.parse_operator_request(line) else return connection.send("ERR bad_request\n")
     reply = match request {
       :status => status_reply(Hub.status())
-      :remove(worker) => remove(worker)
+      :remove(worker) => remove(worker, operator)
     } catch Refusal(reason) {
       "ERR {reason.name}\n"
     }
@@ -24,8 +25,8 @@ pub fn serve(edit connection: listener.Connection, operator: Str) {
   }
 }
 
-fn remove(worker: Name) -> Text {
-  _ = Hub.remove(worker)
+fn remove(worker: Name, operator: Str) -> Text {
+  progress.log_removal(worker, operator, Hub.remove(worker))
   "OK\n"
 }
 

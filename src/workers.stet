@@ -4,6 +4,7 @@ import server/listener
 import server/waiters
 import ./descent { Gradient }
 import ./hub { Hub, Session }
+import ./progress
 import ./protocol { Push }
 import ./refusal { Refusal }
 import ./training { Name }
@@ -28,6 +29,7 @@ pub fn serve(edit connection: listener.Connection, name: Name) {
         push(edit connection, welcome.session, header)
       }
     } catch Refusal(reason) {
+      logging.warn("request refused", [("worker", "{name}"), ("reason", "{reason.name}")])
       connection.send("ERR {reason.name}\n")
     }
   }
@@ -58,11 +60,8 @@ fn wait_until_within_bound(edit connection: listener.Connection, session: Sessio
 fn push(edit connection: listener.Connection, session: Session, header: Push) {
   bytes = connection.read_exact(header.byte_count)
   values = vectors.decode(bytes, header.format) else fail Refusal.not_finite
-  _ = Hub.push(session, Gradient {
-    clock: header.clock,
-    loss: header.loss,
-    values: Frozen.of(values),
-  })
-
+  gradient = Gradient { clock: header.clock, loss: header.loss, values: Frozen.of(values) }
+  applied = Hub.push(session, gradient)
+  progress.log_push(session.name, header.clock, header.loss, applied)
   connection.send("OK {header.clock + 1}\n")
 }
