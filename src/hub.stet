@@ -6,7 +6,7 @@ import ./descent { Gradient }
 import ./refusal { Refusal }
 import ./training { AppliedClock, Name, Removal, Training, Version }
 
-pub shared port Hub = State { join, answer_waiter, pull, push, status, remove }
+pub shared port Hub = State { join, answer_waiter, pull, push, status, remove, version }
 
 pub type State {
   training: Training,
@@ -99,3 +99,5 @@ fn State.remove(edit self, name: Name) -> Removal fails Refusal {
   @wake_workers_within_bound()
   removal
 }
+
+fn State.version(self) -> Version { @training.version }

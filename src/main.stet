@@ -1,9 +1,12 @@
 // A stale-synchronous parameter server. README.md describes its settings and its protocol.
 import cli
+import io
+import logging
 import net
 import tasks
 import server/config
 import server/listener
+import ./checkpoints
 import ./descent { LearningRate }
 import ./hub { Hub }
 import ./talk { Access }
@@ -17,6 +20,7 @@ data Options is cli.Cli {
   parameters: VectorSize,       // how many parameters the model has
   staleness: Staleness,         // how many clocks a worker may run ahead of the slowest
   learning_rate: LearningRate,  // what each clock's mean gradient is multiplied by
+  checkpoints: cli.File,        // the folder to save checkpoints in, and to resume from
 }
 
 fn read_access() -> Access {
@@ -27,6 +31,15 @@ fn read_access() -> Access {
   }
 
   Access { workers, operators }
+}
+
+fn first_version(options: Options, folder: io.Folder) -> Version {
+  if checkpoints.load_newest(folder, options.parameters) is some(version) {
+    logging.info("resuming from a checkpoint", [("version", "{version.number}")])
+    return version
+  }
+
+  Version { number: 0, parameters: Frozen.of(List.filled(options.parameters, F32(0))) }
 }
 
 // Every worker is live from the start, so that the first to connect waits for the others.
@@ -48,14 +61,20 @@ fn start_training(options: Options, version: Version, names: [Text]) -> Training
 fn main() {
   options = cli.read<Options>("parameter-server")
   access = read_access()
-  zeros = Version { number: 0, parameters: Frozen.of(List.filled(options.parameters, F32(0))) }
-  with Hub = hub.State.new(start_training(options, zeros, access.workers.names())) {
+  folder = io.Folder.open_or_create(options.checkpoints.path())
+  _lock = folder.lock(0s) catch io.Error { reason: :busy, .. } {
+    fail config.exit_error(1, "another server is using the folder of checkpoints")
+  }
+
+  with Hub = hub.State.new(
+    start_training(options, first_version(options, folder), access.workers.names())
+  ) {
     has_listened = listener.serve(
       options.listen.host,
       options.listen.port,
       talk.options,
       port => Console.line("listening on {options.listen.line_with_port(port)}"),
-      connection => talk.handle_connection(edit connection, access),
+      connection => talk.handle_connection(edit connection, access, folder),
       talk.send_goodbye,
     )
     if not has_listened { tasks.quit(1) }

@@ -1,6 +1,10 @@
 // These tests run the real main on a simulated network and clock, so a wait takes no time and a
 // race can be repeated.
-import server/scenarios { checkpoint, close, run_command, send_sigterm, start, wait, write_bytes }
+import tasks
+import server/scenarios {
+  kill, power_loss, read_file_bytes, set_disk_fault, write_file, checkpoint, close, run_command,
+  send_sigterm, start, wait, write_bytes,
+}
 import ./vectors { Format }
 
 fn token(name: Str) -> Text { "{name}-0123456789abcdef" }
@@ -8,7 +12,7 @@ fn token(name: Str) -> Text { "{name}-0123456789abcdef" }
 const worker_tokens: Text = "WORKER_TOKENS=a:{token("a")},b:{token("b")},c:{token("c")}"
 const operator_tokens: Text = "OPERATOR_TOKENS=ann:{token("ann")}"
 
-const arguments = "--listen 127.0.0.1:8090 --parameters 2 --learning-rate 0.5"
+const arguments = "--listen 127.0.0.1:8090 --parameters 2 --learning-rate 0.5 --checkpoints saved"
 
 // Starts a server whose workers are a, b and c, and signs everyone in on connections of their
 // names.
@@ -84,6 +88,12 @@ fn expect_last_reply(connection: Str, request: [u8], expected: Str) {
   expect reply.is_closed()
 }
 
+fn expect_exit(command: Str, code: Int, message: Str) {
+  outcome = run_command(command)
+  expect outcome.exit_code == code
+  expect outcome.stderr.contains(message)
+}
+
 // ## Signing in
 
 test "every configured worker is live before it connects" with scenarios {
@@ -97,7 +107,7 @@ test "only a worker's token signs in a worker, and it can't do an operator's wor
   with_server(() => {
     expect_last_reply("x", "PULL 0 f32\n", "ERR bad_request\n")
     expect_last_reply("y", "JOIN {token("ann")}\nPULL 0 f32\n", "ERR denied\n")
-    expect_last_reply("a", each("STATUS\n", "REMOVE b\n"), "ERR bad_request\n")
+    expect_last_reply("a", each("STATUS\n", "REMOVE b\n", "CHECKPOINT\n"), "ERR bad_request\n")
   })
 }
 
@@ -286,6 +296,90 @@ test "a removed worker comes back at the slowest clock, even if nobody was left"
     expect join("a again", "a") == "OK 1 2\n"
     expect push("a", 1, [2.0, 2.0]) == "ERR replaced\n"
     expect pull("a again", 1) == "OK 1 8 [-1, -1]"
+  })
+}
+
+// ## Checkpoints
+
+fn finish_clock(clock: Int, values: [F32]) {
+  for name in ["a", "b", "c"] { expect push(name, clock, values) == "OK {clock + 1}\n" }
+}
+
+fn take_checkpoint() -> Text { send("ann", "CHECKPOINT\n") }
+
+// Returns what a worker pulls from a server that has just started.
+fn resumed_version() -> Text {
+  close("a")
+  clock = join("a", "a").words().get(1)?.to_int() else panic("the worker can't join")
+  pull("a", clock)
+}
+
+test "a restart resumes from the newest checkpoint, with every worker at its clock" with scenarios {
+  with_server(() => {
+    for clock in 0..10 {
+      expect take_checkpoint() == "OK {clock}\n"
+      finish_clock(clock, [1.0, -2.0])
+    }
+
+    expect push("a", 10, [7.0, 7.0]) == "OK 11\n"
+    expect take_checkpoint() == "OK 10\n"
+    expect remove("c") == "OK\n"
+    expect push("b", 10, [7.0, 7.0]) == "OK 11\n"
+    power_loss()
+    start([])
+    expect resumed_version() == "OK 10 8 [-5, 10]"
+    expect send("x", "OPERATOR {token("ann")}\nSTATUS\n") == "OK\nOK 10 3\na 10 -\nb 10 -\nc 10 -\n"
+  })
+}
+
+test "whatever fails, a confirmed checkpoint isn't lost" with scenarios {
+  with_server(() => {
+    finish_clock(0, [2.0, 2.0])
+    expect take_checkpoint() == "OK 1\n"
+    finish_clock(1, [2.0, 2.0])
+    replies = simulate(() => tasks.map_index(2, i => {
+      send("operator {i}", "OPERATOR {token("ann")}\nCHECKPOINT\n")
+    }))
+
+    power_loss()
+    start([])
+    resumed = resumed_version()
+    expect resumed == "OK 2 8 [-2, -2]"
+      or (resumed == "OK 1 8 [-1, -1]" and not replies.has("OK\nOK 2\n"))
+  })
+}
+
+test "a full disk fails the checkpoint, and training goes on" with scenarios {
+  with_server(() => {
+    set_disk_fault(:full)
+    expect take_checkpoint() == "ERR not_saved\n"
+    finish_clock(0, [2.0, 2.0])
+    set_disk_fault(:ok)
+    expect take_checkpoint() == "OK 1\n"
+  })
+}
+
+test "parameters that have diverged are neither sent nor saved" with scenarios {
+  with_server(() => {
+    for clock in 0..3 { finish_clock(clock, [F32.max_value(), 0.0]) }
+    expect pull("a", 3) == "ERR overflow\n"
+    expect take_checkpoint() == "ERR overflow\n"
+  })
+}
+
+test "the server won't start on a folder in use, or on a checkpoint that's wrong" with scenarios {
+  with_server(() => {
+    expect take_checkpoint() == "OK 0\n"
+    command = "{arguments} --staleness 1"
+    expect_exit(command, 1, "another server")
+    kill()
+    expect_exit(command.replace("--parameters 2", "--parameters 3"), 2, "has 2")
+
+    file = read_file_bytes("saved/version-0.checkpoint") else panic("it was saved")
+    write_file("saved/version-1.checkpoint", file)
+    expect_exit(command, 1, "holds version 0")
+    write_file("saved/version-1.checkpoint", file[..file.size - 4])
+    expect_exit(command, 1, "is damaged")
   })
 }
 

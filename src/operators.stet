@@ -1,13 +1,15 @@
 // Serves an operator who has signed in.
+import io
 import logging
 import server/listener
+import ./checkpoints
 import ./hub { Hub, Status }
 import ./progress
 import ./protocol
 import ./refusal { Refusal }
 import ./training { Name }
 
-pub fn serve(edit connection: listener.Connection, operator: Str) {
+pub fn serve(edit connection: listener.Connection, operator: Str, folder: io.Folder) {
   logging.info("operator signed in", [("operator", "{operator}")])
   connection.send("OK\n")
   loop {
@@ -17,6 +19,7 @@ pub fn serve(edit connection: listener.Connection, operator: Str) {
     reply = match request {
       :status => status_reply(Hub.status())
       :remove(worker) => remove(worker, operator)
+      :checkpoint => take_checkpoint(folder, operator)
     } catch Refusal(reason) {
       "ERR {reason.name}\n"
     }
@@ -28,6 +31,17 @@ pub fn serve(edit connection: listener.Connection, operator: Str) {
 fn remove(worker: Name, operator: Str) -> Text {
   progress.log_removal(worker, operator, Hub.remove(worker))
   "OK\n"
+}
+
+fn take_checkpoint(folder: io.Folder, operator: Str) -> Text {
+  version = Hub.version()
+  checkpoints.save(folder, version) catch io.Error(failure) {
+    logging.error("checkpoint failed", [("reason", "{failure}")])
+    fail Refusal.not_saved
+  }
+
+  logging.info("checkpoint saved", [("version", "{version.number}"), ("operator", "{operator}")])
+  "OK {version.number}\n"
 }
 
 fn status_reply(status: Status) -> Text {

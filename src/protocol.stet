@@ -13,7 +13,7 @@ pub type WorkerRequest = pull(clock: Int, format: Format) | push(Push)
 
 // The line is followed by `byte_count` bytes, which are the gradient.
 pub data Push { clock: Int, loss: F64, format: Format, byte_count: Int }
-pub type OperatorRequest = status | remove(worker: Name)
+pub type OperatorRequest = status | remove(worker: Name) | checkpoint
 
 pub fn parse_greeting(line: [u8]) -> Greeting? {
   match (try line.utf8()).words().list() {
@@ -40,6 +40,7 @@ pub fn parse_operator_request(line: [u8]) -> OperatorRequest? {
   match (try line.utf8()).words().list() {
     ["STATUS"] => :status
     ["REMOVE", worker] => :remove(try Name.of(worker))
+    ["CHECKPOINT"] => :checkpoint
     else => none
   }
 }

@@ -1,4 +1,4 @@
-// Why a request was refused. The client gets "ERR" and the case's name, and nothing has changed.
+// Why a request was refused. The client gets "ERR" and the case's name, and training is unchanged.
 pub type Refusal =
   | not_live       // There's no live worker with that name.
   | replaced       // The worker has since joined on another connection.
@@ -8,3 +8,4 @@ pub type Refusal =
   | not_finite     // The gradient has an infinity or a NaN.
   | overflow       // A parameter is too large for the format.
   | stopping       // The server began to shut down while the pull was waiting.
+  | not_saved      // The disk failed, so the checkpoint can't be relied on.

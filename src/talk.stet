@@ -1,4 +1,5 @@
 // Handles a new connection: it checks who is calling, and hands over to the loop for that role.
+import io
 import net
 import server/auth_throttle
 import server/config
@@ -17,7 +18,11 @@ pub const options: listener.Options = listener.Options { read_timeout: 60s, shut
 
 // A line that isn't a request ends the connection, since the client may be speaking some other
 // protocol. So does a wrong token.
-pub fn handle_connection(edit connection: listener.Connection, access: Access) {
+pub fn handle_connection(
+  edit connection: listener.Connection,
+  access: Access,
+  checkpoint_folder: io.Folder,
+) {
   connection.mark_idle()
   line = connection.read_line(protocol.max_line_size)
   greeting = protocol.parse_greeting(line) else return connection.send("ERR bad_request\n")
@@ -28,7 +33,7 @@ pub fn handle_connection(edit connection: listener.Connection, access: Access) {
     }
     :operator(token) => {
       name = sign_in(edit connection, token, access.operators) else return
-      operators.serve(edit connection, name)
+      operators.serve(edit connection, name, checkpoint_folder)
     }
   }
 }
