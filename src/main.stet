@@ -16,11 +16,12 @@ import ./vectors { VectorSize }
 // Holds a model's parameters while workers train it. WORKER_TOKENS and OPERATOR_TOKENS each list
 // NAME:TOKEN pairs, with commas between them.
 data Options is cli.Cli {
-  listen: net.Address,          // where workers and operators connect
-  parameters: VectorSize,       // how many parameters the model has
-  staleness: Staleness,         // how many clocks a worker may run ahead of the slowest
+  listen: net.Address,  // where workers and operators connect
+  parameters: VectorSize,  // how many parameters the model has
+  staleness: Staleness,  // how many clocks a worker may run ahead of the slowest
   learning_rate: LearningRate,  // what each clock's mean gradient is multiplied by
-  checkpoints: cli.File,        // the folder to save checkpoints in, and to resume from
+  checkpoints: cli.File,  // the folder to save checkpoints in, and to resume from
+  initial: cli.File?,  // 32-bit floats to start from, in place of zeros, if there's no checkpoint
 }
 
 fn read_access() -> Access {
@@ -39,7 +40,21 @@ fn first_version(options: Options, folder: io.Folder) -> Version {
     return version
   }
 
-  Version { number: 0, parameters: Frozen.of(List.filled(options.parameters, F32(0))) }
+  parameters = match options.initial {
+    some(file) => read_parameters(file.path(), options.parameters)
+    none => List.filled(options.parameters, F32(0))
+  }
+
+  Version { number: 0, parameters: Frozen.of(parameters) }
+}
+
+fn read_parameters(path: Path, size: VectorSize) -> List<F32> {
+  bytes = io.read(path) catch e { fail config.invalid("--initial", "{e}") }
+  if bytes.size != 4 * size {
+    fail config.invalid("--initial", "has {bytes.size} bytes, and needs {4 * size}")
+  }
+
+  vectors.decode(bytes, :f32) else fail config.invalid("--initial", "has an infinity or a NaN")
 }
 
 // Every worker is live from the start, so that the first to connect waits for the others.

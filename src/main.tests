@@ -411,6 +411,39 @@ test "the log has each worker's loss, each removal and each clock's averages" wi
 
 // ## Starting and stopping
 
+test "training starts from the initial parameters, unless there's a checkpoint" with scenarios {
+  with_server(() => {
+    write_file("initial", vectors.encode([3.0, -4.0], :f32) else panic("they're finite"))
+    start("{arguments} --staleness 1 --initial initial".words().map(word => Text(word)))
+    expect resumed_version() == "OK 0 8 [3, -4]"
+    for name in ["b", "c"] {
+      close(name)
+      expect join(name, name) == "OK 0 2\n"
+    }
+
+    finish_clock(0, [2.0, 2.0])
+    expect send("x", "OPERATOR {token("ann")}\nCHECKPOINT\n") == "OK\nOK 1\n"
+    start([])
+    expect resumed_version() == "OK 1 8 [2, -5]"
+  })
+}
+
+test "bad options stop the server from starting" with scenarios {
+  scenarios.run(main, autostart: false, settings: [worker_tokens, operator_tokens], () => {
+    write_file("short", [0, 0, 0, 0])
+    write_file("nan", [0, 0, 0, 0, 0, 0, 0xc0, 0x7f])
+    (option, message) = each(
+      ("--initial missing", "no such file"),
+      ("--initial short", "has 4 bytes, and needs 8"),
+      ("--initial nan", "an infinity or a NaN"),
+      ("--learning-rate 0", "has to be above 0"),
+      ("--parameters 0", "--parameters"),
+      ("--staleness=-1", "--staleness"),
+    )
+    expect_exit("{arguments} --staleness 1 {option}", 2, message)
+  })
+}
+
 test "bad tokens stop the server from starting" with scenarios {
   scenarios.run(main, autostart: false, () => {
     tokens = each("", "WORKER_TOKENS=a:{token("ann")}", "WORKER_TOKENS=a/b:{token("a")}")
