@@ -34,6 +34,20 @@ fn read_access() -> Access {
   Access { workers, operators }
 }
 
+// This is settled at the start. If pushes were refused once memory ran short, the fast workers'
+// gradients could leave no room for the slow one's, which are what frees them.
+fn check_memory(options: Options, worker_count: Size) {
+  // Each worker has up to s + 1 open gradients, and a request in transit takes as much as 3 more.
+  // A step holds two versions.
+  vector_count = worker_count * (options.staleness + 4) + 2
+  bytes = vector_count.checked_mul(4 * options.parameters)
+  if bytes is some(needed) and config.has_memory_for_growth(needed) { return }
+  fail config.invalid(
+    "--staleness",
+    "there isn't memory for {vector_count} copies of {options.parameters} parameters",
+  )
+}
+
 fn first_version(options: Options, folder: io.Folder) -> Version {
   if checkpoints.load_newest(folder, options.parameters) is some(version) {
     logging.info("resuming from a checkpoint", [("version", "{version.number}")])
@@ -76,14 +90,15 @@ fn start_training(options: Options, version: Version, names: [Text]) -> Training
 fn main() {
   options = cli.read<Options>("parameter-server")
   access = read_access()
+  worker_names = access.workers.names()
+  check_memory(options, worker_names.size)
+
   folder = io.Folder.open_or_create(options.checkpoints.path())
   _lock = folder.lock(0s) catch io.Error { reason: :busy, .. } {
     fail config.exit_error(1, "another server is using the folder of checkpoints")
   }
 
-  with Hub = hub.State.new(
-    start_training(options, first_version(options, folder), access.workers.names())
-  ) {
+  with Hub = hub.State.new(start_training(options, first_version(options, folder), worker_names)) {
     has_listened = listener.serve(
       options.listen.host,
       options.listen.port,

@@ -1,6 +1,7 @@
 // Handles a new connection: it checks who is calling, and hands over to the loop for that role.
 import io
 import net
+import tasks
 import server/auth_throttle
 import server/config
 import server/listener
@@ -14,7 +15,12 @@ pub data Access { workers: config.Tokens, operators: config.Tokens }
 // A worker is silent while it computes a gradient, which may take hours.
 const signed_in_idle_timeout = 24h
 
-pub const options: listener.Options = listener.Options { read_timeout: 60s, shutdown_timeout: 4s }
+pub const options: listener.Options = listener.Options {
+  read_timeout: 60s,
+  shutdown_timeout: 4s,
+  // One removal may apply as many gradients as memory holds, and mustn't be stopped partway.
+  limits: tasks.Limits { cpu: :per_slice(10m) },
+}
 
 // A line that isn't a request ends the connection, since the client may be speaking some other
 // protocol. So does a wrong token.

@@ -15,7 +15,7 @@ fn is_name(text: Str) -> Bool {
 }
 
 // How many clocks a worker may run ahead of the slowest one. The spec calls it s.
-pub type Staleness = Int where 0 <= it <= 1_000_000
+pub type Staleness = Int where 0 <= it <= 10_000
 
 pub type Worker {
   pub readonly name: Name,

@@ -1,0 +1,69 @@
+#!/usr/bin/env python3
+"""Takes the largest model and the largest staleness through the built server."""
+import pathlib
+import struct
+import sys
+from concurrent.futures import ThreadPoolExecutor
+
+sys.dont_write_bytecode = True
+from support.harness import join, server, start
+
+MAX_PARAMETERS = 1 << 26
+MAX_STALENESS = 10_000
+
+
+def filled(value, code):
+    return struct.pack(f"<{code}", value) * MAX_PARAMETERS
+
+
+def push(worker, clock, format, payload):
+    assert worker.request(f"PUSH {clock} 1 {format} {len(payload)}", payload) == [clock + 1]
+
+
+def expect_pull(worker, clock, format, version, payload):
+    assert worker.request(f"PULL {clock} {format}") == [version, len(payload)]
+    assert worker.stream.read(len(payload)) == payload
+
+
+def largest_model():
+    options = f"--parameters {MAX_PARAMETERS} --staleness 0 --learning-rate 0.5 --initial initial"
+    pathlib.Path("initial").write_bytes(filled(1, "f"))
+    with ThreadPoolExecutor(1) as pool, server(["a", "b"], options) as operator:
+        a, b = join("a"), join("b")
+        push(a, 0, "f32", filled(2, "f"))
+        waiting = pool.submit(expect_pull, a, 1, "f16", 1, filled(-1, "e"))
+        push(b, 0, "f16", filled(6, "e"))
+        waiting.result()
+        assert operator.request("CHECKPOINT") == [1]
+
+    with server(["a", "b"], options):
+        expect_pull(join("a"), 1, "f32", 1, filled(-1, "f"))
+
+    pathlib.Path("initial").unlink()
+    pathlib.Path("saved/version-1.checkpoint").unlink()
+
+
+def largest_staleness():
+    options = f"--parameters 1 --staleness {MAX_STALENESS} --learning-rate 1"
+    with server(["a", "b"], options) as operator:
+        a = join("a")
+        for _ in range(MAX_STALENESS + 1):
+            assert a.pull() == (0, (0,))
+            a.push([1], loss=1)
+        operator.request("REMOVE b")
+        assert a.pull() == (MAX_STALENESS + 1, (-MAX_STALENESS - 1,))
+
+
+def both_at_once_are_refused():
+    options = f"--parameters {MAX_PARAMETERS} --staleness {MAX_STALENESS} --learning-rate 1"
+    process = start([f"worker-{number}" for number in range(100)], options)
+    try:
+        assert process.wait(30) == 2
+        assert "memory" in pathlib.Path("server.log").read_text()
+    finally:
+        process.kill()
+
+
+largest_model()
+largest_staleness()
+both_at_once_are_refused()
