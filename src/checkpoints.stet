@@ -36,7 +36,7 @@ fn decode(file: [u8]) -> Version? {
   if file.le32(magic.size) != crc.crc32(0, file[checksum_end..]) { return none }
   if (file.size - header_size) % 4 != 0 { return none }
   Version {
-    number: try Int.of(try file.le64(checksum_end)),
+    number: try Size.of(try file.le64(checksum_end)),  // This leaves the clock room to advance.
     parameters: Frozen.of(try vectors.decode(file[header_size..], :f32)),
   }
 }

@@ -31,6 +31,11 @@ test "a file that's cut short or has a changed bit is refused" {
   }
 }
 
+test "a version that would overflow at the next clock is refused" {
+  file = encode(Version { number: Int.max_value(), parameters: Frozen.of([1.0]) })
+  expect decode(file else panic("it's finite")) is none
+}
+
 test "only a checkpoint's own name has a number" {
   expect number_in("version-120.checkpoint") == 120
   expect number_in(each("120", "version-0120.checkpoint", "version-120.checkpoint.old")) is none
