@@ -18,3 +18,19 @@
 4. Removing a dead worker never lowers the slowest clock, and nor does a worker that comes back.
 5. A checkpoint that was confirmed survives a crash, and gives back exactly the parameters it took.
 6. Only a worker can push under its name, and only an operator can watch, remove or checkpoint.
+
+## Other rules
+- A removed worker may JOIN again, and comes back at the slowest clock. To shut one out for good,
+  restart without its token.
+- A checkpoint holds only the version. After a restart every configured worker is live at that
+  clock, even one that had been removed, and gradients for open clocks have to be pushed again.
+- A checkpoint is only taken when an operator asks, and not at shutdown. None is ever deleted.
+- The server won't start if the newest checkpoint is damaged or has another number of parameters, or
+  if another server is using the folder.
+- It won't start without memory for workers × (s + 4) + 2 copies of the parameters, at 4 bytes each.
+- It exits with 2 for a bad setting, and 1 for any other failure.
+- A worker's name has 1 to 64 letters, digits, `-`, `_` and `.`. No token may be both a worker's and
+  an operator's.
+- A loss has to be a finite number, or the push is a `bad_request`.
+- A pull waits with no time limit. A signed-in connection is closed after 24 hours of silence
+  between requests, or 60 seconds in the middle of one.
