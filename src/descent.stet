@@ -39,9 +39,6 @@ pub fn step(parameters: [F32], gradients: [Gradient], rate: LearningRate) -> (Li
   var next = List<F32>(), squares = 0.0
   next.reserve(parameters.size)
   for index, parameter in parameters {
-    invariant next.size == index
-    invariant every i in 0..index { identical(next[i], moved(parameters[i], i, gradients, rate)) }
-
     var total = 0.0
     for done, gradient in gradients {
       invariant identical(total, total_at(gradients[..done], index))

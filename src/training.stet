@@ -227,6 +227,8 @@ fn apply_complete_clocks(
   for offset in 0..count {
     invariant version.number == old version.number + offset
     invariant version.parameters.size == (old version).parameters.size
+
+    // The parameters have had one step for each clock so far.
     invariant identical(
       version.parameters.value,
       trained((old version).parameters.value, queues_of(workers), rate, offset),
