@@ -51,7 +51,12 @@ pub type Training {
   // This bounds the memory that open gradients take.
   claim every worker in @workers { worker.pending.size <= @staleness + 1 }
 
+  // The settings stay as the operator gave them.
+  claim every method { @staleness == old @staleness and identical(@rate, old @rate) }
+
 pub fn Training.new(version: Version, staleness: Staleness, rate: LearningRate) -> Training {
+  claim result.staleness == staleness and identical(result.rate, rate)
+
   Training { version, staleness, rate }
 }
 
