@@ -22,8 +22,25 @@ fn number_in(name: Str) -> Int? {
   if name == file_name(number) { number } else { none }
 }
 
+// A restart recognizes every name that a checkpoint is saved under.
+pub proof fn name_reads_back(number: Size) { claim number_in(file_name(number)) == some(number) }
+
+// The file is whole, and has this version's number and exactly its parameters. The layout is
+// spelled out again here, so that a change to the constants can't pass unnoticed.
+pub spec fn holds(file: [u8], version: Version) -> Bool {
+  file.size >= 16
+    and file[..4] == "SSP1".bytes
+    and file.le32(4) == some(crc.crc32_of(0, file[8..]))
+    and file.le64(8) is some(number)
+    and number == version.number
+    and vectors.holds(file[16..], :f32, version.parameters.value)
+}
+
 // Returns none if training has diverged, so that a restart never resumes from an infinity.
 fn encode(version: Version) -> List<u8>? {
+  claim if result is some(file) { holds(file, version) }
+  claim (result is none) == any value in version.parameters.value { not value.is_finite() }
+
   parameters = try vectors.encode(version.parameters.value, :f32)
   number = u64(version.number).le_bytes()
   checksum = crc.crc32(crc.crc32(0, number), parameters)
@@ -32,6 +49,8 @@ fn encode(version: Version) -> List<u8>? {
 
 // Returns none if the file is damaged.
 fn decode(file: [u8]) -> Version? {
+  claim if result is some(version) { holds(file, version) }
+
   if file.size < header_size or not file.starts_with(magic) { return none }
   if file.le32(magic.size) != crc.crc32(0, file[checksum_end..]) { return none }
   if (file.size - header_size) % 4 != 0 { return none }
@@ -41,14 +60,46 @@ fn decode(file: [u8]) -> Version? {
   }
 }
 
+// What was saved is never taken for damaged, and gives back the same version.
+pub proof fn reads_back(version: Version) {
+  require 0 <= version.number <= 1 << 56, version.parameters.size <= vectors.max_size
+
+  claim if encode(version) returns some(file) {
+    decode(file) is some(loaded) and identical(loaded, version)
+  }
+}
+
 // The checkpoint is safely on the disk once this returns.
 pub fn save(folder: io.Folder, version: Version) {
+  claim if succeeds {
+    any io.Folder.save(_, name, file, _, is_durable) returned _ {
+      name == file_name(version.number) and holds(file, version) and is_durable
+    }
+  }
+
+  claim never uses files except [io.Folder.save]
+
   file = encode(version) else fail Refusal.overflow
   folder.save(file_name(version.number), file)
 }
 
 // It's for the operator to fall back on an earlier checkpoint, so a damaged one is a failure.
 pub fn load_newest(folder: io.Folder, size: VectorSize) -> Version? {
+  claim if succeeds and result is some(version) {
+    version.parameters.size == size and any io.Folder.read(_, name, _) returned file {
+      name == file_name(version.number) and holds(file, version)
+    }
+  }
+
+  // No checkpoint in the folder is newer, and training only starts afresh if there are none.
+  claim if succeeds {
+    any io.Folder.list_names(_, _) returned names {
+      every name in names {
+        if number_in(name) is some(number) { result is some(version) and number <= version.number }
+      }
+    }
+  }
+
   number = try folder.list_names().filter_map(name => number_in(name)).max()
   name = file_name(number)
   version = decode(folder.read(name)) else fail config.exit_error(1, "{name} is damaged")

@@ -31,6 +31,11 @@ test "a file that's cut short or has a changed bit is refused" {
   }
 }
 
+test "a file that ends partway through a parameter is refused, even with the right checksum" {
+  rest = concat([sample()[8..], List.filled(each(1..4), u8(0))])
+  expect decode(concat(["SSP1", crc.crc32(0, rest).le_bytes(), rest])) is none
+}
+
 test "a version that would overflow at the next clock is refused" {
   file = encode(Version { number: Int.max_value(), parameters: Frozen.of([1.0]) })
   expect decode(file else panic("it's finite")) is none
