@@ -14,8 +14,45 @@ pub type State {
   session_count: Int = 0,
   waiters: Waiters = Waiters.new(),
 }
+  // Each session is listed under its own worker, and the next one gets a number that none has had.
+  claim every name, session in @latest_sessions {
+    session.name == name and session.number <= @session_count
+  }
 
-pub fn State.new(take training: Training) -> State { State { training } }
+  // A session that has been replaced never acts for its worker again.
+  claim every method {
+    every session: Session {
+      if old @is_replaced(session) { @is_replaced(session) }
+    }
+  }
+
+  // The slowest clock never goes down, and the bound stays as the operator gave it.
+  claim every method {
+    @training.version.number >= old @training.version.number
+      and @training.staleness == old @training.staleness
+  }
+
+pub fn State.new(take training: Training) -> State {
+  claim identical(result.training, training)
+
+  State { training }
+}
+
+// ## Terms for the claims
+
+spec fn State.is_replaced(self, session: Session) -> Bool {
+  @latest_sessions.get(session.name) is some(latest) and latest.number > session.number
+}
+
+// The session is the latest of a live worker, and this is that worker's clock.
+spec fn State.is_at(self, session: Session, clock: Int) -> Bool {
+  @latest_sessions.get(session.name) == some(session)
+    and @training.has_worker_at(session.name, clock)
+}
+
+spec fn State.may_go_on(self, session: Session, clock: Int) -> Bool {
+  @is_at(session, clock) and @training.is_within_bound(clock)
+}
 
 // ## Workers
 
@@ -29,6 +66,16 @@ pub fn Session.queue(self) -> Text { "{@number}" }
 pub data Welcome { session: Session, clock: Int, size: Size }
 
 fn State.join(edit self, name: Name) -> Welcome {
+  claim result.session.name == name and @is_at(result.session, result.clock)
+  claim result.size == @training.version.parameters.size
+  claim @training.follows_join(old @training, name)
+
+  // It replaces the worker's earlier session, and nobody else's.
+  claim if (old @latest_sessions).get(name) is some(earlier) { @is_replaced(earlier) }
+  claim every other: Name {
+    other == name or @latest_sessions.get(other) == (old @latest_sessions).get(other)
+  }
+
   @session_count += 1
   session = Session { name, number: @session_count }
   @wake(name)  // The session that this one replaces may be waiting.
@@ -66,11 +113,26 @@ fn State.wake_workers_within_bound(edit self) {
 }
 
 fn State.pull(self, session: Session, clock: Int) -> Version fails Refusal {
+  claim succeeds == @may_go_on(session, clock)
+  claim if @is_replaced(session) { fails :replaced }
+  claim if succeeds { identical(result, @training.version) }
+
   @check_session(session)
   @training.pull(session.name, clock)
 }
 
 fn State.push(edit self, session: Session, gradient: Gradient) -> List<AppliedClock> fails Refusal {
+  claim succeeds
+    == (old @may_go_on(session, gradient.clock)
+      and gradient.values.size == old @training.version.parameters.size)
+  claim if old @is_replaced(session) { fails :replaced }
+  claim if fails { identical(self, old self) }
+  claim if succeeds {
+    @training.follows_push(old @training, session.name, gradient)
+  }
+
+  claim identical(@latest_sessions, old @latest_sessions)
+
   @check_session(session)
   applied = @training.push(session.name, gradient)
   if not applied.is_empty() { @wake_workers_within_bound() }
@@ -94,10 +156,19 @@ fn State.status(self) -> Status {
 }
 
 fn State.remove(edit self, name: Name) -> Removal fails Refusal {
+  claim succeeds == any worker in old @training.workers { worker.name == name }
+  claim if fails { identical(self, old self) }
+  claim if succeeds { @training.follows_removal(old @training, name) }
+  claim identical(@latest_sessions, old @latest_sessions)
+
   removal = @training.remove(name)
   @wake(name)
   @wake_workers_within_bound()
   removal
 }
 
-fn State.version(self) -> Version { @training.version }
+fn State.version(self) -> Version {
+  claim identical(result, @training.version)
+
+  @training.version
+}

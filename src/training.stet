@@ -62,11 +62,11 @@ pub fn Training.new(version: Version, staleness: Staleness, rate: LearningRate) 
 
 // ## Terms for the claims
 
-spec fn Training.has_worker_at(self, name: Str, clock: Int) -> Bool {
+pub spec fn Training.has_worker_at(self, name: Str, clock: Int) -> Bool {
   any worker in @workers { worker.name == name and worker.clock == clock }
 }
 
-spec fn Training.is_within_bound(self, clock: Int) -> Bool {
+pub spec fn Training.is_within_bound(self, clock: Int) -> Bool {
   every worker in @workers { clock <= worker.clock + @staleness }
 }
 
@@ -108,6 +108,39 @@ spec fn follows(
     }
 }
 
+// The gradient has gone to the end of that worker's queue and nowhere else, and then some clocks
+// may have been applied.
+pub spec fn Training.follows_push(self, before: Training, name: Str, gradient: Gradient) -> Bool {
+  queues = before.workers.map(worker => if worker.name == name {
+    worker.pending[..] + [gradient]
+  } else {
+    worker.pending[..]
+  })
+
+  names_of(@workers) == names_of(before.workers)
+    and follows(@version, @workers, before.version, queues, @rate)
+}
+
+// That worker is gone, and only the other workers' gradients count from here on.
+pub spec fn Training.follows_removal(self, before: Training, name: Str) -> Bool {
+  any index, worker in before.workers {
+    others = before.workers[..index] + before.workers[index + 1..]
+    worker.name == name
+      and names_of(@workers) == names_of(others)
+      and follows(@version, @workers, before.version, queues_of(others), @rate)
+  }
+}
+
+// The worker is live. If it wasn't before, it's at the slowest clock with no gradients.
+pub spec fn Training.follows_join(self, before: Training, name: Name) -> Bool {
+  identical(@version, before.version)
+    and if any worker in before.workers { worker.name == name } {
+      identical(@workers, before.workers)
+    } else {
+      identical(@workers, before.workers + [Worker { name, clock: @version.number }])
+    }
+}
+
 // ## Joining, pulling, pushing and removing
 
 fn Training.find(self, name: Str) -> Size? { @workers.find_where(worker => worker.name == name) }
@@ -116,9 +149,7 @@ fn Training.find(self, name: Str) -> Size? { @workers.find_where(worker => worke
 // slowest clock, since the earlier ones have been applied without it.
 pub fn Training.join(edit self, name: Name) -> Int {
   claim @has_worker_at(name, result)
-  claim identical(@version, old @version)
-  claim identical(@workers, old @workers)
-    or identical(@workers, old @workers + [Worker { name, clock: @version.number }])
+  claim @follows_join(old self, name)
 
   if @find(name) is some(index) { return @workers[index].clock }
   @workers.push(Worker { name, clock: @version.number })
@@ -162,16 +193,7 @@ pub fn Training.push(edit self, name: Str, gradient: Gradient) -> List<AppliedCl
       and old @is_within_bound(gradient.clock)
       and gradient.values.size == old @version.parameters.size)
   claim if fails { identical(self, old self) }
-  claim names_of(@workers) == names_of(old @workers)
-
-  // The gradient goes to the end of that worker's queue, and nowhere else.
-  spec queues = (old @workers).map(worker => if worker.name == name {
-    worker.pending[..] + [gradient]
-  } else {
-    worker.pending[..]
-  })
-
-  claim if succeeds { follows(@version, @workers, old @version, queues, @rate) }
+  claim if succeeds { @follows_push(old self, name, gradient) }
 
   index = @admit(name, gradient.clock)
   if gradient.values.size != @version.parameters.size { fail Refusal.wrong_size }
@@ -192,16 +214,7 @@ pub fn Training.remove(edit self, name: Str) -> Removal {
 
   // The slowest clock doesn't go down.
   claim @version.number >= old @version.number
-
-  // Only the other workers' gradients count from here on.
-  claim if succeeds {
-    any index, worker in old @workers {
-      others = (old @workers)[..index] + (old @workers)[index + 1..]
-      worker.name == name
-        and names_of(@workers) == names_of(others)
-        and follows(@version, @workers, old @version, queues_of(others), @rate)
-    }
-  }
+  claim if succeeds { @follows_removal(old self, name) }
 
   index = @find(name) else fail Refusal.not_live
   worker = @workers.remove(index)
