@@ -26,6 +26,17 @@ pub type State {
     }
   }
 
+  // Whatever ends the reason for a pull's wait also wakes it.
+  claim every method {
+    every session: Session {
+      every clock: Int {
+        if old @is_held_back(session, clock) and not @is_held_back(session, clock) {
+          was_woken(session)
+        }
+      }
+    }
+  }
+
   // The slowest clock never goes down, and the bound stays as the operator gave it.
   claim every method {
     @training.version.number >= old @training.version.number
@@ -52,6 +63,16 @@ spec fn State.is_at(self, session: Session, clock: Int) -> Bool {
 
 spec fn State.may_go_on(self, session: Session, clock: Int) -> Bool {
   @is_at(session, clock) and @training.is_within_bound(clock)
+}
+
+spec fn State.is_held_back(self, session: Session, clock: Int) -> Bool {
+  @is_at(session, clock) and not @training.is_within_bound(clock)
+}
+
+spec fn was_woken(session: Session) -> Bool {
+  any Waiters.wake(_, queue, available) returned _ {
+    queue == session.queue().bytes and available > 0
+  }
 }
 
 // ## Workers
@@ -89,6 +110,8 @@ fn State.check_session(self, session: Session) {
 
 // A pull waits for as long as it would be refused for being too far ahead, and for nothing else.
 fn State.must_wait(self, session: Session, clock: Int) -> Bool {
+  claim result == @is_held_back(session, clock)
+
   _ = @pull(session, clock) catch reason { return reason is :too_far_ahead }
   false
 }
@@ -99,21 +122,35 @@ fn State.answer_waiter(
   clock: Int,
   query: waiters.Query,
 ) -> waiters.Reply {
+  claim identical(self, State { ..old self, waiters: @waiters })
+
   available: Size = if @must_wait(session, clock) { 0 } else { 1 }
   @waiters.answer(query, _ => available)
 }
 
 fn State.wake(edit self, name: Str) {
+  claim identical(self, State { ..old self, waiters: @waiters })
+  claim if @latest_sessions.get(name) is some(session) { was_woken(session) }
+
   if @latest_sessions.get(name) is some(session) { @waiters.wake(session.queue(), 1) }
 }
 
 fn State.wake_workers_within_bound(edit self) {
+  claim identical(self, State { ..old self, waiters: @waiters })
+  claim every worker in @training.workers {
+    if @training.is_within_bound(worker.clock)
+        and @latest_sessions.get(worker.name) is some(session) {
+      was_woken(session)
+    }
+  }
+
   within_bound = @training.workers.filter(worker => not @training.is_too_far_ahead(worker.clock))
   for worker in within_bound { @wake(worker.name) }
 }
 
 fn State.pull(self, session: Session, clock: Int) -> Version fails Refusal {
   claim succeeds == @may_go_on(session, clock)
+  claim (fails :too_far_ahead) == @is_held_back(session, clock)
   claim if @is_replaced(session) { fails :replaced }
   claim if succeeds { identical(result, @training.version) }
 

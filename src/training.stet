@@ -159,6 +159,7 @@ pub fn Training.join(edit self, name: Name) -> Int {
 // Returns the worker's position, if it may pull and push for this clock now.
 fn Training.admit(self, name: Str, clock: Int) -> Size {
   claim succeeds == (@has_worker_at(name, clock) and @is_within_bound(clock))
+  claim (fails :too_far_ahead) == (@has_worker_at(name, clock) and not @is_within_bound(clock))
   claim if succeeds {
     result < @workers.size and @workers[result].name == name and @workers[result].clock == clock
   }
@@ -176,6 +177,7 @@ pub fn Training.is_too_far_ahead(self, clock: Int) -> Bool {
 pub fn Training.pull(self, name: Str, clock: Int) -> Version {
   // A live worker gets parameters exactly when it's at most s clocks ahead of every other.
   claim succeeds == (@has_worker_at(name, clock) and @is_within_bound(clock))
+  claim (fails :too_far_ahead) == (@has_worker_at(name, clock) and not @is_within_bound(clock))
 
   // They're the newest, and never miss more than the last s clocks.
   claim if succeeds {
@@ -194,6 +196,7 @@ pub fn Training.push(edit self, name: Str, gradient: Gradient) -> List<AppliedCl
       and gradient.values.size == old @version.parameters.size)
   claim if fails { identical(self, old self) }
   claim if succeeds { @follows_push(old self, name, gradient) }
+  claim if succeeds { result.size == @version.number - old @version.number }
 
   index = @admit(name, gradient.clock)
   if gradient.values.size != @version.parameters.size { fail Refusal.wrong_size }
@@ -231,6 +234,7 @@ fn apply_complete_clocks(
   proved require every worker in workers { holds_open_clocks(worker, version) }
 
   claim follows(version, workers, old version, queues_of(old workers), rate)
+  claim result.size == version.number - old version.number
   claim version.parameters.size == (old version).parameters.size
   claim every i, worker in workers {
     worker.name == (old workers)[i].name and worker.clock == (old workers)[i].clock
