@@ -34,6 +34,13 @@ fn remove(worker: Name, operator: Str) -> Text {
 }
 
 fn take_checkpoint(folder: io.Folder, operator: Str) -> Text {
+  // The version that's confirmed is the one that was taken from the hub, and it has been saved.
+  claim if succeeds {
+    last Hub.version returned version
+      and result == "OK {version.number}\n"
+      and any checkpoints.save(_, saved) returned _ { identical(saved, version) }
+  }
+
   version = Hub.version()
   checkpoints.save(folder, version) catch io.Error(failure) {
     logging.error("checkpoint failed", [("reason", "{failure}")])

@@ -11,6 +11,28 @@ import ./training { Name }
 import ./vectors { Format }
 
 pub fn serve(edit connection: listener.Connection, name: Name) {
+  // Each pull and push is the request that was just parsed, and is made as this worker.
+  claim before pull(_, session, clock, format) {
+    last Hub.join(joined) returned welcome
+      and joined == name
+      and session == welcome.session
+      and last protocol.parse_worker_request(_) returned some(:pull(asked_clock, asked_format))
+      and clock == asked_clock
+      and format == asked_format
+  }
+
+  claim before push(_, session, header) {
+    last Hub.join(joined) returned welcome
+      and joined == name
+      and session == welcome.session
+      and last protocol.parse_worker_request(_) returned some(:push(asked))
+      and identical(header, asked)
+  }
+
+  // It joins once, so a connection that was replaced can't take its place back.
+  claim Hub.join.calls.size <= 1
+  claim never uses Hub except [Hub.join, pull, push]
+
   welcome = Hub.join(name)
   logging.info("worker joined", [("worker", "{name}"), ("clock", "{welcome.clock}")])
   connection.send("OK {welcome.clock} {welcome.size}\n")
@@ -36,6 +58,21 @@ pub fn serve(edit connection: listener.Connection, name: Name) {
 }
 
 fn pull(edit connection: listener.Connection, session: Session, clock: Int, format: Format) {
+  // It sends nothing until the hub has granted the pull. Then it sends that version's number and
+  // its parameters, and nothing else.
+  claim before listener.Connection.send(_, bytes) {
+    last Hub.pull(asker, asked_clock) returned version
+      and asker == session
+      and asked_clock == clock
+      and if listener.Connection.send.calls.size == 0 {
+        bytes == "OK {version.number} {version.parameters.size * format.width}\n".bytes
+      } else {
+        vectors.holds_rounded(bytes, format, version.parameters.value)
+      }
+  } except [Hub.answer_waiter]  // That only asks whether the pull would be granted.
+
+  claim if succeeds { listener.Connection.send.calls.size == 2 }
+
   wait_until_within_bound(edit connection, session, clock)
   version = Hub.pull(session, clock)
   connection.reserve_memory(version.parameters.size * format.width)
@@ -58,6 +95,20 @@ fn wait_until_within_bound(edit connection: listener.Connection, session: Sessio
 }
 
 fn push(edit connection: listener.Connection, session: Session, header: Push) {
+  // The hub gets the values that were sent, once, under the clock and the loss that came with them.
+  claim before Hub.push(pusher, gradient) {
+    pusher == session
+      and gradient.clock == header.clock
+      and identical(gradient.loss, header.loss)
+      and last listener.Connection.read_exact(_, _) returned bytes
+      and vectors.holds(bytes, header.format, gradient.values.value)
+  }
+
+  claim Hub.push.calls.size <= 1
+
+  // A push is only confirmed if the hub took it.
+  claim before listener.Connection.send(_, _) { Hub.push returned _ }
+
   bytes = connection.read_exact(header.byte_count)
   values = vectors.decode(bytes, header.format) else fail Refusal.not_finite
   gradient = Gradient { clock: header.clock, loss: header.loss, values: Frozen.of(values) }
