@@ -30,7 +30,9 @@
 - It won't start without memory for workers × (s + 4) + 2 copies of the parameters, at 4 bytes each.
 - It exits with 2 for a bad setting, and 1 for any other failure.
 - A worker's name has 1 to 64 letters, digits, `-`, `_` and `.`. No token may be both a worker's and
-  an operator's.
+  an operator's, or two workers'.
+- Wrong tokens only lead to `try_later` from a public address, and never for a token of 16 bytes or
+  more. So it's a token's length and randomness that keep it from being guessed.
 - A loss has to be a finite number, or the push is a `bad_request`.
 - A pull waits with no time limit. A signed-in connection is closed after 24 hours of silence
   between requests, or 60 seconds in the middle of one.

@@ -13,6 +13,9 @@ import ./talk { Access }
 import ./training { Name, Staleness, Training, Version }
 import ./vectors { VectorSize }
 
+// The only way to the shared state is through a connection, which has to sign in first.
+claim never uses Hub except [talk.handle_connection]
+
 // Holds a model's parameters while workers train it. WORKER_TOKENS and OPERATOR_TOKENS each list
 // NAME:TOKEN pairs, with commas between them.
 data Options is cli.Cli {

@@ -3,8 +3,9 @@
 import sim
 import tasks
 import server/scenarios {
-  becomes_true, checkpoint, close, kill, power_loss, read_file_bytes, run_command, send_sigterm,
-  set_disk_fault, start, wait, write_bytes, write_bytes_until, write_file,
+  becomes_true, checkpoint, close, count_writes_containing, kill, power_loss, read_file_bytes,
+  run_command, send_sigterm, set_disk_fault, start, wait, write_bytes, write_bytes_until,
+  write_file,
 }
 import ./vectors { Format }
 
@@ -126,6 +127,40 @@ test "only an operator's token signs in an operator" with scenarios {
     expect_last_reply("x", "STATUS\n", "ERR bad_request\n")
     expect_last_reply("y", "OPERATOR guess\nSTATUS\n", "ERR denied\n")
     expect_last_reply("z", "OPERATOR {token("a")}\nSTATUS\n", "ERR denied\n")
+  })
+}
+
+test "wrong tokens from its address don't lock a worker out" with scenarios {
+  with_server(() => {
+    for i in 0..40 {
+      expect_last_reply("guess {i}", "JOIN guess-{i}\n", "ERR denied\n")
+    }
+
+    expect join("a again", "a") == "OK 0 2\n"
+  })
+}
+
+// A token may also arrive under the wrong role, with a typo, or on a line that isn't a greeting.
+test "no token is sent back, logged or saved" with scenarios {
+  with_server(() => {
+    since = checkpoint()
+    for name in ["a", "ann"] {
+      for index, line in ["JOIN", "OPERATOR", "JOIN extra", "join"] {
+        for ending in ["", "x"] {
+          reply = send("{name} {index} {ending}", "{line} {token(name)}{ending}\n")
+          expect reply is "OK\n" | "OK 0 2\n" | "ERR denied\n" | "ERR bad_request\n"
+        }
+      }
+    }
+
+    expect take_checkpoint() == "OK 0\n"
+    expect send("b", "JOIN {token("b")}\n") == "ERR bad_request\n"
+    expect send("ann", "OPERATOR {token("ann")}\n") == "ERR bad_request\n"
+    expect since.places_reached("ann") == [:log]  // This shows that a leak would be found.
+    for name in ["a", "b", "ann"] {
+      expect since.places_reached(token(name)) == []
+      expect count_writes_containing(token(name)) == 0
+    }
   })
 }
 
@@ -447,8 +482,16 @@ test "bad options stop the server from starting" with scenarios {
 
 test "bad tokens stop the server from starting" with scenarios {
   scenarios.run(main, autostart: false, () => {
-    tokens = each("", "WORKER_TOKENS=a:{token("ann")}", "WORKER_TOKENS=a/b:{token("a")}")
-    expect run_command("{tokens} {operator_tokens} {arguments} --staleness 1").exit_code == 2
+    tokens = each(
+      "",
+      "WORKER_TOKENS=a:{token("ann")}",
+      "WORKER_TOKENS=a:{token("a")},b:{token("a")}",
+      "WORKER_TOKENS=a/b:{token("a")}",
+      "WORKER_TOKENS={"a".repeat(65)}:{token("a")}",
+    )
+    outcome = run_command("{tokens} {operator_tokens} {arguments} --staleness 1")
+    expect outcome.exit_code == 2
+    expect not outcome.stderr.contains(token(""))
   })
 }
 

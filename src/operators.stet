@@ -10,6 +10,9 @@ import ./refusal { Refusal }
 import ./training { Name }
 
 pub fn serve(edit connection: listener.Connection, operator: Str, folder: io.Folder) {
+  // An operator can't act as a worker.
+  claim never uses Hub except [Hub.status, Hub.remove, Hub.version]
+
   logging.info("operator signed in", [("operator", "{operator}")])
   connection.send("OK\n")
   loop {

@@ -9,6 +9,7 @@ import ./operators
 import ./protocol
 import ./training { Name }
 import ./workers
+import ./hub
 
 pub data Access { workers: config.Tokens, operators: config.Tokens }
 
@@ -22,6 +23,13 @@ pub const options: listener.Options = listener.Options {
   limits: tasks.Limits { cpu: :per_slice(10m) },
 }
 
+// The latest token that was checked is in this table, under this name.
+spec fn is_signed_in(name: Str, tokens: config.Tokens) -> Bool {
+  last auth_throttle.verify_token_text(_, _, checked) returned :valid(owner)
+    and owner == name
+    and identical(checked, tokens)
+}
+
 // A line that isn't a request ends the connection, since the client may be speaking some other
 // protocol. So does a wrong token.
 pub fn handle_connection(
@@ -29,6 +37,14 @@ pub fn handle_connection(
   access: Access,
   checkpoint_folder: io.Folder,
 ) {
+  // Only a worker's own token lets a connection act under its name.
+  claim before workers.serve(_, name) { is_signed_in(name, access.workers) }
+
+  // Only an operator's token lets it watch, remove or checkpoint.
+  claim before operators.serve(_, name, _) { is_signed_in(name, access.operators) }
+  claim never uses hub.Hub except [workers.serve, operators.serve]
+  claim never uses files except [operators.serve]
+
   connection.mark_idle()
   line = connection.read_line(protocol.max_line_size)
   greeting = protocol.parse_greeting(line) else return connection.send("ERR bad_request\n")

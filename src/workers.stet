@@ -31,7 +31,12 @@ pub fn serve(edit connection: listener.Connection, name: Name) {
 
   // It joins once, so a connection that was replaced can't take its place back.
   claim Hub.join.calls.size <= 1
-  claim never uses Hub except [Hub.join, pull, push]
+  claim never uses Hub.pull except [pull]
+  claim never uses Hub.push except [push]
+
+  // A worker can do none of an operator's work.
+  claim never uses Hub except [Hub.join, Hub.answer_waiter, Hub.pull, Hub.push]
+  claim never uses files
 
   welcome = Hub.join(name)
   logging.info("worker joined", [("worker", "{name}"), ("clock", "{welcome.clock}")])
