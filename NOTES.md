@@ -35,4 +35,4 @@
   more. So it's a token's length and randomness that keep it from being guessed.
 - A loss has to be a finite number, or the push is a `bad_request`.
 - A pull waits with no time limit. A signed-in connection is closed after 24 hours of silence
-  between requests, or 60 seconds in the middle of one.
+  between requests, or 60 seconds in the middle of one. Before it signs in, the limit is 60 seconds.
