@@ -1,73 +1,15 @@
 // These tests run the real main on a simulated network and clock, so a wait takes no time and a
 // race can be repeated.
-import sim
 import tasks
 import server/scenarios {
-  becomes_true, checkpoint, close, count_writes_containing, kill, power_loss, read_file_bytes,
-  run_command, send_sigterm, set_disk_fault, start, wait, write_bytes, write_bytes_until,
-  write_file,
+  checkpoint, close, count_writes_containing, kill, power_loss, read_file_bytes, run_command,
+  send_sigterm, set_disk_fault, start, wait, write_bytes, write_file,
 }
-import ./vectors { Format }
-
-fn token(name: Str) -> Text { "{name}-0123456789abcdef" }
-
-const worker_tokens: Text = "WORKER_TOKENS=a:{token("a")},b:{token("b")},c:{token("c")}"
-const operator_tokens: Text = "OPERATOR_TOKENS=ann:{token("ann")}"
-
-const arguments = "--listen 127.0.0.1:8090 --parameters 2 --learning-rate 0.5 --checkpoints saved"
-
-// Starts a server whose workers are a, b and c, and signs everyone in on connections of their
-// names.
-fn with_server(staleness: Int = 1, scenario: fn()) {
-  staleness_option = "--staleness={staleness}"
-  settings: List<Str> =
-    [worker_tokens, operator_tokens, staleness_option] + arguments.words().list()
-  scenarios.run(main, settings: settings, () => {
-    expect send("ann", "OPERATOR {token("ann")}\n") == "OK\n"
-    for name in ["a", "b", "c"] { expect join(name, name) == "OK 0 2\n" }
-    scenario()
-  })
+import ./clients {
+  arguments, join, operator_tokens, pull, push, push_request, receive_version, remove, send, status,
+  token, with_server, worker_tokens,
 }
-
-// Sends on the named connection, which stays open, and returns what arrives within a second.
-fn send(connection: Str, request: [u8]) -> Text {
-  write_bytes(connection, request, 1s).bytes().utf8_lossy()
-}
-
-fn join(connection: Str, name: Str) -> Text { send(connection, "JOIN {token(name)}\n") }
-
-// Sends a request, and returns the reply's line, followed by its parameters as text.
-fn read_version(
-  connection: Str,
-  request: [u8],
-  format: Format = :f32,
-  timeout: Duration = 1s,
-) -> Text {
-  reply = write_bytes(connection, request, timeout).bytes()
-  (line, rest) = reply.cut('\n')
-  if not line.starts_with("OK") { return reply.utf8_lossy() }
-  values = vectors.decode(rest else [], format) else panic("a parameter isn't finite")
-  "{line.utf8_lossy()} {values}"
-}
-
-fn pull(connection: Str, clock: Int, format: Format = :f32) -> Text {
-  read_version(connection, "PULL {clock} {format.name}\n", format)
-}
-
-fn push_request(clock: Int, values: [F32], format: Format = :f32, loss: F64 = 1.0) -> List<u8> {
-  bytes = vectors.encode(values, format) else panic("the values don't fit")
-  concat(["PUSH {clock} {loss} {format.name} {bytes.size}\n", bytes])
-}
-
-fn push(
-  connection: Str,
-  clock: Int,
-  values: [F32],
-  format: Format = :f32,
-  loss: F64 = 1.0,
-) -> Text {
-  send(connection, push_request(clock, values, format, loss))
-}
+import ./vectors
 
 // Takes a worker from clock 0 to clock 2, where its pull has to wait for the others.
 fn run_ahead(name: Str) {
@@ -75,13 +17,6 @@ fn run_ahead(name: Str) {
   expect push(name, 1, [0.0, 6.0]) == "OK 2\n"
   expect pull(name, 2) == ""
 }
-
-// Returns what has already been sent, so a wake that comes late is missed.
-fn receive_version(connection: Str) -> Text { read_version(connection, "", timeout: 10ms) }
-
-fn remove(name: Str) -> Text { send("ann", "REMOVE {name}\n") }
-
-fn status() -> Text { send("ann", "STATUS\n") }
 
 // Expects this reply and nothing more, and then the end of the connection.
 fn expect_last_reply(connection: Str, request: [u8], expected: Str) {
@@ -602,103 +537,7 @@ test "a shutdown ends a waiting pull without giving it parameters" with scenario
   })
 }
 
-// ## Whole runs
-
-const clocks_per_run = 5
-
-// What the clients of a run have done and seen. It knows nothing of the server's state.
-shared port Witness = Sightings { note_push, note_pull, note_removal, keeps_bound }
-
-type Sightings {
-  // Each live worker's clock. A push or a removal is noted before it's sent, so the server's
-  // slowest clock is never above the lowest of these.
-  clocks: Map<Text, Int> = Map.of_pairs([("a", 0), ("b", 0), ("c", 0)]),
-  highest_pull: Int = 0,
-}
-
-fn Sightings.note_push(edit self, name: Str) {
-  if @clocks.has(name) { @clocks.increment(name) }
-}
-
-fn Sightings.note_pull(edit self, clock: Int) { @highest_pull = max(@highest_pull, clock) }
-fn Sightings.note_removal(edit self, name: Str) { @clocks.swap_remove(name) }
-
-fn Sightings.keeps_bound(self, staleness: Int) -> Bool {
-  @clocks.all((_, clock) => @highest_pull <= clock + staleness)
-}
-
-// Sends a request, and waits for as long as it takes to get a reply of this many bytes.
-fn call(connection: Str, request: [u8], size: Int) -> List<u8> {
-  write_bytes_until(connection, request, 5m, reply => reply.bytes().size >= size).bytes()
-}
-
-// Pulls and pushes for the first `clock_count` clocks. Returns each version that it got, as its
-// number and its parameters.
-fn work(name: Str, clock_count: Int, share: F32, pause: Duration) -> List<(Int, List<F32>)> {
-  var versions = List<(Int, List<F32>)>()
-  for clock in 0..clock_count {
-    (line, rest) = call(name, "PULL {clock} f16\n", "OK 0 4\n".size + 4).cut('\n')
-    number = line.words().get(1)?.to_int() else panic("the pull was refused")
-    Witness.note_pull(clock)
-    versions.push((number, vectors.decode(rest else [], :f16) else panic("it isn't finite")))
-
-    _ = tasks.sleep(pause)
-    Witness.note_push(name)
-    reply = call(name, push_request(clock, [share, F32(clock)], :f16), "OK 0\n".size)
-    expect reply == "OK {clock + 1}\n"
-  }
-
-  versions
-}
-
-// Workers a, b and c push 6, 12 and 36 for the first parameter, so a gradient that's lost or
-// counted twice changes the mean. They push their clock for the second, which shows one that's
-// misplaced.
-test "a run keeps the bound at every step, and each version is the right one"
-    with scenarios, Witness = Sightings {} {
-  staleness = each(0, 2)
-  clocks_of_c = each(2, clocks_per_run)
-  with_server(staleness: staleness, () => {
-    seen = sim.always(
-      () => Witness.keeps_bound(staleness),
-      () => simulate(only: [], () => {
-        tasks.map_index(3, index => match index {
-          0 => work("a", clocks_per_run, 6.0, 0s)
-          1 => work("b", clocks_per_run, 12.0, 500ms * Sim.below(4))
-          else => {
-            versions = work("c", clocks_of_c, 36.0, 1s * Sim.below(4))
-
-            // Its gradients are only sure to count once the others have pushed for those clocks.
-            expect becomes_true(1m, () => status().words().get(1)?.to_int() == clocks_of_c)
-            Witness.note_removal("c")
-            expect remove("c") == "OK\n"
-            versions
-          }
-        })
-      }),
-    )
-
-    for versions in seen {
-      for clock, (number, parameters) in versions {
-        expect clock - staleness <= number <= clock
-        expect parameters == parameters_of_run(number, clocks_of_c)
-      }
-    }
-
-    expect pull("a", clocks_per_run)
-      == "OK {clocks_per_run} 8 {parameters_of_run(clocks_per_run, clocks_of_c)}"
-  })
-}
-
-fn parameters_of_run(version: Int, clocks_of_c: Int) -> List<F32> {
-  var first: F32 = 0.0, second: F32 = 0.0
-  for clock in 0..version {
-    first -= 0.5 * if clock < clocks_of_c { 18.0 } else { 9.0 }
-    second -= 0.5 * F32(clock)
-  }
-
-  [first, second]
-}
+// ## Races
 
 test "a push that races its worker's removal counts in full or not at all" with scenarios {
   with_server(() => {
