@@ -408,6 +408,24 @@ test "whatever fails, a confirmed checkpoint isn't lost" with scenarios {
   })
 }
 
+test "whatever fails, a checkpoint that races a clock holds one whole version" with scenarios {
+  with_server(() => {
+    finish_clock(0, [2.0, 2.0])
+    for name in ["a", "b"] { expect push(name, 1, [2.0, 2.0]) == "OK 2\n" }
+    (confirmed, _) =
+      simulate(() => tasks.all(() => take_checkpoint(), () => push("c", 1, [2.0, 2.0])))
+
+    power_loss()
+    start([])
+    resumed = resumed_version()
+    match confirmed {
+      "OK 1\n" => expect resumed == "OK 1 8 [-1, -1]"
+      "OK 2\n" => expect resumed == "OK 2 8 [-2, -2]"
+      else => expect resumed is "OK 0 8 [0, 0]" | "OK 1 8 [-1, -1]" | "OK 2 8 [-2, -2]"
+    }
+  })
+}
+
 test "a full disk fails the checkpoint, and training goes on" with scenarios {
   with_server(() => {
     set_disk_fault(:full)
