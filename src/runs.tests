@@ -5,6 +5,8 @@ import server/scenarios { becomes_true, write_bytes_until }
 import ./clients { pull, push_request, remove, status, with_server }
 import ./vectors
 
+with scenarios, Witness = Sightings {}
+
 const clocks_per_run = 5
 
 // What the clients of a run have done and seen. It knows nothing of the server's state.
@@ -55,10 +57,7 @@ fn work(name: Str, clock_count: Int, share: F32, pause: Duration) -> List<(Int, 
 // Workers a, b and c push 6, 12 and 36 for the first parameter, so a gradient that's lost or
 // counted twice changes the mean. They push their clock for the second, which shows one that's
 // misplaced.
-test "a run keeps the bound at every step, and each version is the right one"
-    with scenarios, Witness = Sightings {} {
-  staleness = each(0, 2)
-  clocks_of_c = each(2, clocks_per_run)
+fn expect_bound_and_right_versions(staleness: Int, clocks_of_c: Int) {
   with_server(staleness: staleness, () => {
     seen = sim.always(
       () => Witness.keeps_bound(staleness),
@@ -99,4 +98,17 @@ fn parameters_of_run(version: Int, clocks_of_c: Int) -> List<F32> {
   }
 
   [first, second]
+}
+
+// Each case is a test of its own, since a test's simulated runs share one budget of steps.
+
+test "a run in step keeps the bound at every step, and each version is the right one" {
+  expect_bound_and_right_versions(0, clocks_per_run)
+}
+
+test "so does a run in step, in which a worker dies" { expect_bound_and_right_versions(0, 2) }
+test "so does a run with a staleness of 2" { expect_bound_and_right_versions(2, clocks_per_run) }
+
+test "so does a run with a staleness of 2, in which a worker dies" {
+  expect_bound_and_right_versions(2, 2)
 }
