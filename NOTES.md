@@ -27,7 +27,9 @@
 - A checkpoint is only taken when an operator asks, and not at shutdown. None is ever deleted.
 - The server won't start if the newest checkpoint is damaged or has another number of parameters, or
   if another server is using the folder.
-- It won't start without memory for workers × (s + 4) + 2 copies of the parameters, at 4 bytes each.
+- It won't start unless workers × (s + 4) + 2 copies of the parameters fit in 70% of its memory
+  limit, which is STET_MEMORY or else the container's or the machine's. A copy counts as 4.5 bytes
+  for each parameter, and 128 more.
 - It exits with 2 for a bad setting, and 1 for any other failure.
 - A worker's name has 1 to 64 letters, digits, `-`, `_` and `.`. No token may be both a worker's and
   an operator's, or two workers'.

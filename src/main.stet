@@ -43,7 +43,10 @@ fn check_memory(options: Options, worker_count: Size) {
   // Each worker has up to s + 1 open gradients, and a request in transit takes as much as 3 more.
   // A step holds two versions.
   vector_count = worker_count * (options.staleness + 4) + 2
-  bytes = vector_count.checked_mul(4 * options.parameters)
+
+  // An allocation is rounded up, and each open gradient has some bookkeeping beside its values.
+  values_size = 4 * options.parameters
+  bytes = vector_count.checked_mul(values_size + values_size / 8 + 128)
   if bytes is some(needed) and config.has_memory_for_growth(needed) { return }
   fail config.invalid(
     "--staleness",

@@ -15,13 +15,15 @@ def token(name):
     return f"{name}-0123456789abcdef"
 
 
-def start(workers, options):
-    """Starts the server, which logs to server.log."""
+def start(workers, options, memory=None):
+    """Starts the server, which logs to server.log. `memory` is its limit in bytes."""
     environment = dict(
         os.environ,
         WORKER_TOKENS=",".join(f"{name}:{token(name)}" for name in workers),
         OPERATOR_TOKENS=f"ann:{token('ann')}",
     )
+    if memory is not None:
+        environment["STET_MEMORY"] = str(memory)
     arguments = f"--listen {HOST}:{PORT} --checkpoints saved {options}".split()
     with open("server.log", "w") as log:
         return subprocess.Popen(
@@ -30,9 +32,9 @@ def start(workers, options):
 
 
 @contextlib.contextmanager
-def server(workers, options):
+def server(workers, options, memory=None):
     """Runs the server for the length of a `with`, and gives it an operator's connection."""
-    process = start(workers, options)
+    process = start(workers, options, memory)
     try:
         assert process.stdout.readline().startswith(b"listening"), "the server didn't start"
         operator = Connection(HOST, PORT)

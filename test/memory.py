@@ -1,0 +1,71 @@
+#!/usr/bin/env python3
+"""Runs the built server at the edge of its memory rule. If it starts, it has to keep going."""
+import pathlib
+import shutil
+import struct
+import sys
+from concurrent.futures import ThreadPoolExecutor
+
+sys.dont_write_bytecode = True
+from support.harness import join, server, start
+
+# This is more than the server holds before it makes its check, and less than a large vector.
+SLACK = 512 << 10
+
+
+class Setting:
+    def __init__(self, workers, staleness, parameters):
+        self.names = [f"worker-{number}" for number in range(workers)]
+        self.staleness, self.parameters = staleness, parameters
+        self.options = f"--parameters {parameters} --staleness {staleness} --learning-rate 1"
+
+        # The least memory limit that NOTES.md allows.
+        copies = workers * (staleness + 4) + 2
+        self.edge = int(copies * (parameters * 4.5 + 128) / 0.7)
+
+    def starts(self, memory):
+        process = start(self.names, self.options, memory)
+        try:
+            if process.stdout.readline().startswith(b"listening"):
+                return True
+            assert process.wait(30) == 2
+            assert "there isn't memory" in pathlib.Path("server.log").read_text()
+            return False
+        finally:
+            process.kill()
+            process.wait()
+
+    def train(self, worker, clocks):
+        """Pushes 1 for each parameter, so that each one is -v in version v."""
+        gradient = struct.pack("<f", 1) * self.parameters
+        for _ in range(clocks):
+            version, size = worker.request(f"PULL {worker.clock} f32")
+            assert worker.stream.read(size) == struct.pack("<f", -version) * self.parameters
+            [worker.clock] = worker.request(f"PUSH {worker.clock} 1 f32 {size}", gradient)
+
+
+def holds_all_the_open_gradients(setting):
+    assert not setting.starts(setting.edge - SLACK)
+    with ThreadPoolExecutor(len(setting.names)) as pool:
+        with server(setting.names, setting.options, setting.edge + SLACK) as operator:
+            slow, *fast = [join(name) for name in setting.names]
+            for worker in fast:
+                setting.train(worker, setting.staleness + 1)
+
+            # The slow worker's pushes still fit, while the others pull and push all at once.
+            others = [pool.submit(setting.train, worker, 3) for worker in fast]
+            setting.train(slow, 3)
+            for other in others:
+                other.result(60)
+            assert operator.request("CHECKPOINT") == [3]
+    shutil.rmtree("saved")
+
+
+holds_all_the_open_gradients(Setting(workers=3, staleness=1, parameters=1 << 22))
+
+# Just over a power of two, an allocation is rounded up the most.
+holds_all_the_open_gradients(Setting(workers=40, staleness=30, parameters=(1 << 14) + 1))
+holds_all_the_open_gradients(Setting(workers=40, staleness=300, parameters=513))
+
+# Here a gradient's bookkeeping is larger than its values.
+holds_all_the_open_gradients(Setting(workers=12, staleness=8_192, parameters=17))
