@@ -22,7 +22,7 @@ pub fn serve(edit connection: listener.Connection, operator: Str, folder: io.Fol
     reply = match request {
       :status => status_reply(Hub.status())
       :remove(worker) => remove(worker, operator)
-      :checkpoint => take_checkpoint(folder, operator)
+      :checkpoint => take_checkpoint(edit connection, folder, operator)
     } catch Refusal(reason) {
       "ERR {reason.name}\n"
     }
@@ -36,13 +36,18 @@ fn remove(worker: Name, operator: Str) -> Text {
   "OK\n"
 }
 
-fn take_checkpoint(folder: io.Folder, operator: Str) -> Text {
+fn take_checkpoint(edit connection: listener.Connection, folder: io.Folder, operator: Str) -> Text {
   // The version that's confirmed is the one that was taken from the hub, and it has been saved.
   claim if succeeds {
     last Hub.version returned version
       and result == "OK {version.number}\n"
       and any checkpoints.save(_, saved) returned _ { identical(saved, version) }
   }
+
+  // A save holds its version, the encoded parameters and the file. The check at the start leaves
+  // that out, so checkpoints take turns with each other and with large requests.
+  size = Hub.version().parameters.size
+  connection.reserve_memory(3 * 4 * size)
 
   version = Hub.version()
   checkpoints.save(folder, version) catch io.Error(failure) {

@@ -7,7 +7,7 @@ import sys
 from concurrent.futures import ThreadPoolExecutor
 
 sys.dont_write_bytecode = True
-from support.harness import join, server, start
+from support.harness import join, server, sign_in_operator, start
 
 # This is more than the server holds before it makes its check, and less than a large vector.
 SLACK = 512 << 10
@@ -61,6 +61,21 @@ def holds_all_the_open_gradients(setting):
     shutil.rmtree("saved")
 
 
+def takes_checkpoints_at_once_while_training(setting):
+    def take_checkpoints(operator):
+        for _ in range(3):
+            operator.request("CHECKPOINT")
+
+    with ThreadPoolExecutor(8) as pool:
+        with server(setting.names, setting.options, setting.edge + SLACK):
+            operators = [pool.submit(take_checkpoints, sign_in_operator()) for _ in range(8)]
+            setting.train(join(setting.names[0]), 6)
+            for operator in operators:
+                operator.result(60)
+    shutil.rmtree("saved")
+
+
+takes_checkpoints_at_once_while_training(Setting(workers=1, staleness=0, parameters=1 << 22))
 holds_all_the_open_gradients(Setting(workers=3, staleness=1, parameters=1 << 22))
 
 # Just over a power of two, an allocation is rounded up the most.

@@ -37,9 +37,7 @@ def server(workers, options, memory=None):
     process = start(workers, options, memory)
     try:
         assert process.stdout.readline().startswith(b"listening"), "the server didn't start"
-        operator = Connection(HOST, PORT)
-        operator.request(f"OPERATOR {token('ann')}")
-        yield operator
+        yield sign_in_operator()
         process.terminate()
         assert process.wait(30) == 0, "the server didn't stop cleanly"
     except BaseException:
@@ -51,3 +49,9 @@ def server(workers, options, memory=None):
 
 def join(name):
     return Worker(HOST, PORT, token(name))
+
+
+def sign_in_operator():
+    operator = Connection(HOST, PORT)
+    operator.request(f"OPERATOR {token('ann')}")
+    return operator
