@@ -167,7 +167,8 @@ test "a bad or unfinished gradient changes nothing" with scenarios {
     infinity: List<u8> = [0, 0, 0, 0x7c]
     expect send("a", concat(["PUSH 0 1 f16 4\n", infinity])) == "ERR not_finite\n"
     expect_last_reply("a", push_request(0, [1.0, 2.0, 3.0]), "ERR wrong_size\n")
-    expect_last_reply("b", "PUSH 0 nan f16 4\nabcd", "ERR bad_request\n")
+    loss = each("nan", "inf", "1e999")
+    expect_last_reply("b", "PUSH 0 {loss} f16 4\nabcd", "ERR bad_request\n")
     expect send("c", "PUSH 0 1 f32 8\nabcd") == ""
     close("c")
     expect status() == "OK 0 3\na 0 -\nb 0 -\nc 0 -\n"
@@ -534,6 +535,10 @@ test "bad tokens stop the server from starting" with scenarios {
     expect outcome.exit_code == 2
     expect not outcome.stderr.contains(token(""))
   })
+}
+
+test "the server won't start on a port that's in use" with scenarios {
+  with_server(() => expect_exit("{arguments} --staleness 1 --checkpoints other", 1, "8090"))
 }
 
 test "a shutdown doesn't wait for an idle client" with scenarios {
