@@ -1,13 +1,12 @@
 #!/usr/bin/env python3
 """Runs the built server at the edge of its memory rule. If it starts, it has to keep going."""
-import pathlib
 import shutil
 import struct
 import sys
 from concurrent.futures import ThreadPoolExecutor
 
 sys.dont_write_bytecode = True
-from support.harness import join, server, sign_in_operator, start
+from support.harness import join, refusal, server, sign_in_operator
 
 # This is more than the server holds before it makes its check, and less than a large vector.
 SLACK = 512 << 10
@@ -24,16 +23,9 @@ class Setting:
         self.edge = int(copies * (parameters * 4.5 + 128) / 0.7)
 
     def starts(self, memory):
-        process = start(self.names, self.options, memory)
-        try:
-            if process.stdout.readline().startswith(b"listening"):
-                return True
-            assert process.wait(30) == 2
-            assert "there isn't memory" in pathlib.Path("server.log").read_text()
-            return False
-        finally:
-            process.kill()
-            process.wait()
+        log = refusal(self.names, self.options, memory=memory)
+        assert log is None or "there isn't memory" in log
+        return log is None
 
     def train(self, worker, clocks):
         """Pushes 1 for each parameter, so that each one is -v in version v."""

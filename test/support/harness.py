@@ -2,6 +2,7 @@
 import contextlib
 import os
 import pathlib
+import resource
 import subprocess
 import sys
 
@@ -15,8 +16,12 @@ def token(name):
     return f"{name}-0123456789abcdef"
 
 
-def start(workers, options, memory=None):
-    """Starts the server, which logs to server.log. `memory` is its limit in bytes."""
+def start(workers, options, memory=None, files=None):
+    """Starts the server, which logs to server.log, with limits on its bytes and its open files."""
+
+    def limit_files():
+        resource.setrlimit(resource.RLIMIT_NOFILE, (files, files))
+
     environment = dict(
         os.environ,
         WORKER_TOKENS=",".join(f"{name}:{token(name)}" for name in workers),
@@ -27,14 +32,31 @@ def start(workers, options, memory=None):
     arguments = f"--listen {HOST}:{PORT} --checkpoints saved {options}".split()
     with open("server.log", "w") as log:
         return subprocess.Popen(
-            [os.environ["PROGRAM"], *arguments], env=environment, stdout=subprocess.PIPE, stderr=log
+            [os.environ["PROGRAM"], *arguments],
+            env=environment,
+            stdout=subprocess.PIPE,
+            stderr=log,
+            preexec_fn=limit_files if files else None,
         )
 
 
+def refusal(workers, options, **limits):
+    """Returns the log of a server that won't start with these settings, or None if it does."""
+    process = start(workers, options, **limits)
+    try:
+        if process.stdout.readline().startswith(b"listening"):
+            return None
+        assert process.wait(30) == 2
+        return pathlib.Path("server.log").read_text()
+    finally:
+        process.kill()
+        process.wait()
+
+
 @contextlib.contextmanager
-def server(workers, options, memory=None):
+def server(workers, options, memory=None, files=None):
     """Runs the server for the length of a `with`, and gives it an operator's connection."""
-    process = start(workers, options, memory)
+    process = start(workers, options, memory, files)
     try:
         assert process.stdout.readline().startswith(b"listening"), "the server didn't start"
         yield sign_in_operator()
