@@ -1,5 +1,6 @@
 #!/usr/bin/env python3
 """Runs the built server with room for few connections. Everyone still has to get in."""
+import shutil
 import sys
 
 sys.dont_write_bytecode = True
@@ -16,4 +17,25 @@ def too_many_workers_are_refused():
     assert "connections" in (refusal(worker_names(100), OPTIONS, files=128) or "it started")
 
 
+def the_most_workers_that_it_starts_with_can_train(at_least, **limits):
+    accepted, refused = 0, 500
+    while refused - accepted > 1:
+        count = (accepted + refused) // 2
+        if refusal(worker_names(count), OPTIONS, **limits):
+            refused = count
+        else:
+            accepted = count
+    assert accepted >= at_least, accepted
+
+    names = worker_names(accepted)
+    with server(names, OPTIONS, **limits) as operator:
+        workers = [join(name) for name in names]
+        for worker in [join(names[0])] + workers[1:]:  # One takes over from its old connection.
+            worker.push([1], loss=1)
+        assert operator.request("CHECKPOINT") == [1]
+    shutil.rmtree("saved")
+
+
 too_many_workers_are_refused()
+the_most_workers_that_it_starts_with_can_train(at_least=40, files=128)
+the_most_workers_that_it_starts_with_can_train(at_least=30, memory=16 << 20)
