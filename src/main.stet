@@ -54,6 +54,18 @@ fn check_memory(options: Options, worker_count: Size) {
   )
 }
 
+// A live worker that couldn't connect would hold the others back for good.
+fn check_connections(access: Access) {
+  // The spare one lets a worker take over from its old connection.
+  needed = access.workers.names().size + access.operators.names().size + 1
+  room = talk.options.effective_max_connections()
+  if needed <= room { return }
+  fail config.invalid(
+    "WORKER_TOKENS",
+    "{needed} connections are needed, and there's only memory or file descriptors for {room}",
+  )
+}
+
 fn first_version(options: Options, folder: io.Folder) -> Version {
   if checkpoints.load_newest(folder, options.parameters) is some(version) {
     logging.info("resuming from a checkpoint", [("version", "{version.number}")])
@@ -98,6 +110,7 @@ fn main() {
   access = read_access()
   worker_names = access.workers.names()
   check_memory(options, worker_names.size)
+  check_connections(access)
 
   folder = io.Folder.open_or_create(options.checkpoints.path())
   _lock = folder.lock(0s) catch io.Error { reason: :busy, .. } {
