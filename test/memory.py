@@ -1,15 +1,19 @@
 #!/usr/bin/env python3
 """Runs the built server at the edge of its memory rule. If it starts, it has to keep going."""
+import contextlib
 import shutil
+import socket
 import struct
 import sys
 from concurrent.futures import ThreadPoolExecutor
 
 sys.dont_write_bytecode = True
-from support.harness import join, refusal, server, sign_in_operator
+from support.harness import HOST, PORT, join, refusal, server, sign_in_operator
 
 # This is more than the server holds before it makes its check, and less than a large vector.
 SLACK = 512 << 10
+
+CROWD_SIZE = 950
 
 
 class Setting:
@@ -36,11 +40,21 @@ class Setting:
             [worker.clock] = worker.request(f"PUSH {worker.clock} 1 f32 {size}", gradient)
 
 
-def holds_all_the_open_gradients(setting):
+def crowd(stack, greeting):
+    """Opens more connections than the server has room for, which never sign in."""
+    for _ in range(CROWD_SIZE):
+        stranger = stack.enter_context(socket.create_connection((HOST, PORT)))
+        with contextlib.suppress(ConnectionError):
+            stranger.sendall(greeting)
+
+
+def holds_all_the_open_gradients(setting, strangers_send=None):
     assert not setting.starts(setting.edge - SLACK)
-    with ThreadPoolExecutor(len(setting.names)) as pool:
+    with ThreadPoolExecutor(len(setting.names)) as pool, contextlib.ExitStack() as stack:
         with server(setting.names, setting.options, setting.edge + SLACK) as operator:
             slow, *fast = [join(name) for name in setting.names]
+            if strangers_send is not None:
+                crowd(stack, strangers_send)
             for worker in fast:
                 setting.train(worker, setting.staleness + 1)
 
@@ -76,3 +90,6 @@ holds_all_the_open_gradients(Setting(workers=40, staleness=300, parameters=513))
 
 # Here a gradient's bookkeeping is larger than its values.
 holds_all_the_open_gradients(Setting(workers=12, staleness=8_192, parameters=17))
+
+# Connections that never sign in don't take the memory that the gradients need.
+holds_all_the_open_gradients(Setting(workers=30, staleness=300, parameters=513), b"")
