@@ -92,4 +92,7 @@ holds_all_the_open_gradients(Setting(workers=40, staleness=300, parameters=513))
 holds_all_the_open_gradients(Setting(workers=12, staleness=8_192, parameters=17))
 
 # Connections that never sign in don't take the memory that the gradients need.
-holds_all_the_open_gradients(Setting(workers=30, staleness=300, parameters=513), b"")
+# They may be silent, stop inside a line, or send far more than a line may hold.
+for size in [0, 1_000, 16_000, 100_000]:
+    holds_all_the_open_gradients(Setting(workers=30, staleness=300, parameters=513), b"x" * size)
+    holds_all_the_open_gradients(Setting(workers=30, staleness=45, parameters=4_097), b"x" * size)
