@@ -30,8 +30,8 @@
 - It won't start unless workers × (s + 4) + 2 copies of the parameters fit in 70% of its memory
   limit, which is STET_MEMORY or else the container's or the machine's. A copy counts as 4.5 bytes
   for each parameter, and 128 more.
-- It won't start without room for a connection for each worker and operator, and one more. That
-  depends on its memory limit and on `ulimit -Hn`.
+- It won't start without room for a connection for each worker and operator, and one more. There's
+  room for two in each MiB of its memory limit, as far as `ulimit -Hn` allows.
 - When memory is short, a checkpoint waits for its turn, as a large pull or push does. One that
   can't get any for up to a minute ends with `try_later`.
 - It exits with 2 for a bad setting, and 1 for any other failure.

@@ -19,6 +19,9 @@ const signed_in_idle_timeout = 24h
 pub const options: listener.Options = listener.Options {
   read_timeout: 60s,
   shutdown_timeout: 4s,
+  // The listener plans on half of the memory for connections, but gradients may take 70%. This is
+  // about ten times what a connection takes before it signs in, so that those fit in the rest.
+  memory_per_connection: 256 << 10,
   // One removal may apply as many gradients as memory holds, and mustn't be stopped partway.
   limits: tasks.Limits { cpu: :per_slice(10m) },
 }
