@@ -2,9 +2,11 @@
 """Runs the built server with room for few connections. Everyone still has to get in."""
 import shutil
 import sys
+import time
 
 sys.dont_write_bytecode = True
-from support.harness import join, refusal, server
+from support.harness import join, refusal, server, sign_in_operator
+from worker import Refused
 
 OPTIONS = "--parameters 1 --staleness 0 --learning-rate 1"
 
@@ -36,6 +38,25 @@ def the_most_workers_that_it_starts_with_can_train(at_least, **limits):
     shutil.rmtree("saved")
 
 
+def once_there_is_room(connect):
+    """A connection has to have been silent for 5 seconds before it makes way for a new one."""
+    deadline = time.monotonic() + 20
+    while True:
+        try:
+            return connect()
+        except Refused as reason:
+            assert str(reason) == "try_later"
+            assert time.monotonic() < deadline, "the server stays full"
+            time.sleep(0.2)
+
+
+def replaced_connections_make_way():
+    with server(["a", "b"], OPTIONS, files=128) as _first_operator:
+        replaced = [join("a") for _ in range(47)]
+        once_there_is_room(sign_in_operator)
+
+
 too_many_workers_are_refused()
 the_most_workers_that_it_starts_with_can_train(at_least=40, files=128)
 the_most_workers_that_it_starts_with_can_train(at_least=30, memory=16 << 20)
+replaced_connections_make_way()
