@@ -1,5 +1,7 @@
 #!/usr/bin/env python3
 """Runs the built server with room for few connections. Everyone still has to get in."""
+import contextlib
+import itertools
 import shutil
 import sys
 import time
@@ -51,9 +53,31 @@ def once_there_is_room(connect):
 
 
 def replaced_connections_make_way():
-    with server(["a", "b"], OPTIONS, files=128) as _first_operator:
-        replaced = [join("a") for _ in range(47)]
-        once_there_is_room(sign_in_operator)
+    """Every one of them does, whatever it last did, and no connection that's still in use does."""
+    with server(["a", "b"], OPTIONS, files=128) as operator:
+        b, connections = join("b"), [join("a")]
+        connections[0].push([1], loss=1)
+        requests = itertools.cycle([b"", b"PULL 1 f32\n", b"PULL 9 f32\n", b"PUSH 1 1 f16 2\n00"])
+        with contextlib.suppress(Refused):
+            while True:
+                connections.append(join("a"))
+
+                # A request comes either before its connection is replaced, or after.
+                speaker = connections[-1 if len(connections) % 8 < 4 else -2]
+                speaker.stream.write(next(requests))
+                speaker.stream.flush()
+
+        newcomers = [once_there_is_room(sign_in_operator) for _ in connections[:-1]]
+        assert len(newcomers) >= 40
+        try:
+            sign_in_operator()
+            raise AssertionError("a connection that's in use made way")
+        except Refused as reason:
+            assert str(reason) == "try_later"
+
+        b.push([1], loss=1)
+        assert operator.request("CHECKPOINT") == [1]
+    shutil.rmtree("saved")
 
 
 too_many_workers_are_refused()
