@@ -32,6 +32,9 @@
   for each parameter, and 128 more.
 - It won't start without room for a connection for each worker and operator, and one more. There's
   room for two in each MiB of its memory limit, as far as `ulimit -Hn` allows.
+- When it's full, a new connection takes the place of one that hasn't signed in or has been
+  replaced, once that has been silent for about 5 seconds. A replaced one otherwise stays open, and
+  its 24 hours of silence (below) may count from when it was replaced.
 - When memory is short, a checkpoint waits for its turn, as a large pull or push does. One that
   can't get any for up to a minute ends with `try_later`.
 - It exits with 2 for a bad setting, and 1 for any other failure.

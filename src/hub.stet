@@ -1,12 +1,13 @@
 // The state that all connections share. Each method runs with no other task in between.
 must only panic explicitly
 
+import tasks
 import server/waiters { Waiters }
 import ./descent { Gradient }
 import ./refusal { Refusal }
 import ./training { AppliedClock, Name, Removal, Training, Version }
 
-pub shared port Hub = State { join, answer_waiter, pull, push, status, remove, version }
+pub shared port Hub = State { join, is_latest, answer_waiter, pull, push, status, remove, version }
 
 pub type State {
   training: Training,
@@ -84,6 +85,11 @@ pub type Session { pub readonly name: Name, number: Int }
 // Each session waits in a queue of its own, since each waits for something different.
 pub fn Session.queue(self) -> Text { "{@number}" }
 
+const joins = tasks.Notify.new()
+
+// This is woken when the session is replaced.
+pub fn Session.replacement(self) -> tasks.Notify { joins.derive_from_text(@name) }
+
 pub data Welcome { session: Session, clock: Int, size: Size }
 
 fn State.join(edit self, name: Name) -> Welcome {
@@ -100,12 +106,15 @@ fn State.join(edit self, name: Name) -> Welcome {
   @session_count += 1
   session = Session { name, number: @session_count }
   @wake(name)  // The session that this one replaces may be waiting.
+  session.replacement().wake_all()
   @latest_sessions[name] = session
   Welcome { session, clock: @training.join(name), size: @training.version.parameters.size }
 }
 
+fn State.is_latest(self, session: Session) -> Bool { @latest_sessions.get(session.name) == session }
+
 fn State.check_session(self, session: Session) {
-  if @latest_sessions.get(session.name) != session { fail Refusal.replaced }
+  if not @is_latest(session) { fail Refusal.replaced }
 }
 
 // A pull waits for as long as it would be refused for being too far ahead, and for nothing else.

@@ -35,7 +35,7 @@ pub fn serve(edit connection: listener.Connection, name: Name) {
   claim never uses Hub.push except [push]
 
   // A worker can do none of an operator's work.
-  claim never uses Hub except [Hub.join, Hub.answer_waiter, Hub.pull, Hub.push]
+  claim never uses Hub except [Hub.join, Hub.is_latest, Hub.answer_waiter, Hub.pull, Hub.push]
   claim never uses files
 
   welcome = Hub.join(name)
@@ -43,7 +43,7 @@ pub fn serve(edit connection: listener.Connection, name: Name) {
   connection.send("OK {welcome.clock} {welcome.size}\n")
   loop {
     connection.mark_idle()  // A shutdown doesn't wait for a connection that is between requests.
-    line = connection.read_line(protocol.max_line_size)
+    line = read_request_line(edit connection, welcome.session)
     request = protocol.parse_worker_request(line) else return connection.send("ERR bad_request\n")
     match request {
       :pull(clock, format) => pull(edit connection, welcome.session, clock, format)
@@ -60,6 +60,22 @@ pub fn serve(edit connection: listener.Connection, name: Name) {
       connection.send("ERR {reason.name}\n")
     }
   }
+}
+
+// A connection that has been replaced stays open, so that its process can be told so and doesn't
+// join again. But it gives up its place if the server is full.
+fn read_request_line(edit connection: listener.Connection, session: Session) -> List<u8> {
+  match connection.wait_for_input_or(
+    session.replacement(),
+    connection.idle_timeout,
+    () => not Hub.is_latest(session),
+  ) {
+    :input => {}
+    :condition_met => connection.evict_when_full = :any_idle
+    :timed_out => fail listener.EndReason.idle
+  }
+
+  connection.read_line(protocol.max_line_size)
 }
 
 fn pull(edit connection: listener.Connection, session: Session, clock: Int, format: Format) {
