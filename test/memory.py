@@ -81,6 +81,20 @@ def takes_checkpoints_at_once_while_training(setting):
     shutil.rmtree("saved")
 
 
+def trains_after_transfers_that_hang(setting):
+    """A worker hangs partway through a pull at each clock, and a new process takes over."""
+    with server(setting.names, setting.options, setting.edge + SLACK):
+        hung, others = [], [join(name) for name in setting.names[1:]]
+        for _ in range(12):
+            worker = join(setting.names[0])
+            worker.request(f"PULL {worker.clock} f32")
+            hung.append(worker)
+            for worker in [join(setting.names[0]), *others]:
+                setting.train(worker, 1)
+    shutil.rmtree("saved")
+
+
+trains_after_transfers_that_hang(Setting(workers=2, staleness=0, parameters=1 << 22))
 takes_checkpoints_at_once_while_training(Setting(workers=1, staleness=0, parameters=1 << 22))
 holds_all_the_open_gradients(Setting(workers=3, staleness=1, parameters=1 << 22))
 
