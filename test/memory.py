@@ -81,20 +81,35 @@ def takes_checkpoints_at_once_while_training(setting):
     shutil.rmtree("saved")
 
 
-def trains_after_transfers_that_hang(setting):
-    """A worker hangs partway through a pull at each clock, and a new process takes over."""
+def trains_after_transfers_that_hang(setting, begin_transfer):
+    """A worker hangs partway through a transfer at each clock, and a new process takes over."""
     with server(setting.names, setting.options, setting.edge + SLACK):
         hung, others = [], [join(name) for name in setting.names[1:]]
-        for _ in range(12):
+        for _ in range(16):
             worker = join(setting.names[0])
-            worker.request(f"PULL {worker.clock} f32")
+            begin_transfer(worker)
             hung.append(worker)
             for worker in [join(setting.names[0]), *others]:
                 setting.train(worker, 1)
     shutil.rmtree("saved")
 
 
-trains_after_transfers_that_hang(Setting(workers=2, staleness=0, parameters=1 << 22))
+def begin_push(worker, share):
+    worker.stream.write(f"PUSH {worker.clock} 1 f32 {4 * worker.size}\n".encode())
+    worker.stream.write(bytes(int(4 * worker.size * share)))
+    worker.stream.flush()
+
+
+for begin_transfer in [
+    lambda worker: worker.request(f"PULL {worker.clock} f32"),
+    lambda worker: worker.request(f"PULL {worker.clock} f16"),
+    lambda worker: begin_push(worker, 0.01),
+    lambda worker: begin_push(worker, 0.9),
+]:
+    trains_after_transfers_that_hang(
+        Setting(workers=2, staleness=0, parameters=1 << 22), begin_transfer
+    )
+
 takes_checkpoints_at_once_while_training(Setting(workers=1, staleness=0, parameters=1 << 22))
 holds_all_the_open_gradients(Setting(workers=3, staleness=1, parameters=1 << 22))
 
