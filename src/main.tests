@@ -124,6 +124,24 @@ test "a worker may compute for hours between requests" with scenarios {
   })
 }
 
+test "a pull that's being sent is cut off only if its own worker joins again" with scenarios {
+  with_server(() => {
+    start("{arguments} --staleness 1 --parameters 100000".words().map(word => Text(word)))
+    for name in ["a", "b"] {
+      expect join("{name} large", name) == "OK 0 100000\n"
+      expect write_bytes("{name} large", "PULL 0 f32\n", 0s).bytes().is_empty()
+    }
+
+    wait(1s)
+    expect join("a again", "a") == "OK 0 100000\n"
+    whole = concat(["OK 0 400000\n", List.filled(400_000, u8(0))])
+    expect write_bytes("b large", "", 1s).bytes() == whole
+    cut_off = write_bytes("a large", "", 1s)
+    expect cut_off.is_closed()
+    expect cut_off.bytes().size < whole.size and whole.starts_with(cut_off.bytes())
+  })
+}
+
 // ## Pushing
 
 test "a clock is applied once every worker has pushed for it" with scenarios {

@@ -1,5 +1,6 @@
 // Serves a worker that has signed in.
 import logging
+import tasks
 import server/listener
 import server/waiters
 import ./descent { Gradient }
@@ -12,7 +13,7 @@ import ./vectors { Format }
 
 pub fn serve(edit connection: listener.Connection, name: Name) {
   // Each pull and push is the request that was just parsed, and is made as this worker.
-  claim before pull(_, session, clock, format) {
+  claim before pull(_, session, clock, format, _) {
     last Hub.join(joined) returned welcome
       and joined == name
       and session == welcome.session
@@ -46,7 +47,7 @@ pub fn serve(edit connection: listener.Connection, name: Name) {
     line = read_request_line(edit connection, welcome.session)
     request = protocol.parse_worker_request(line) else return connection.send("ERR bad_request\n")
     match request {
-      :pull(clock, format) => pull(edit connection, welcome.session, clock, format)
+      :pull(clock, format) => pull(edit connection, welcome.session, clock, format, welcome.size)
       :push(header) => {
         // A gradient of the wrong size isn't read, so the next request couldn't be found.
         if header.byte_count != welcome.size * header.format.width {
@@ -78,7 +79,13 @@ fn read_request_line(edit connection: listener.Connection, session: Session) -> 
   connection.read_line(protocol.max_line_size)
 }
 
-fn pull(edit connection: listener.Connection, session: Session, clock: Int, format: Format) {
+fn pull(
+  edit connection: listener.Connection,
+  session: Session,
+  clock: Int,
+  format: Format,
+  size: Size,
+) {
   // It sends nothing until the hub has granted the pull. Then it sends that version's number and
   // its parameters, and nothing else.
   claim before listener.Connection.send(_, bytes) {
@@ -95,11 +102,20 @@ fn pull(edit connection: listener.Connection, session: Session, clock: Int, form
   claim if succeeds { listener.Connection.send.calls.size == 2 }
 
   wait_until_within_bound(edit connection, session, clock)
+
+  // This may wait too, so it comes before the grant.
+  connection.reserve_memory(size * format.width)
   version = Hub.pull(session, clock)
-  connection.reserve_memory(version.parameters.size * format.width)
   bytes = vectors.encode(version.parameters.value, format) else fail Refusal.overflow
-  connection.send("OK {version.number} {bytes.size}\n")
-  connection.send(bytes)
+
+  // There's only memory for one transfer for each worker, so a replaced connection's is cut off.
+  tasks.cancel_when(
+    () => {
+      connection.send("OK {version.number} {bytes.size}\n")
+      connection.send(bytes)
+    },
+    () => _ = session.replacement().wait_until(forever, () => not Hub.is_latest(session)),
+  )
 }
 
 // The slowest clock never goes down, so the worker stays within the bound once this has returned.
