@@ -445,6 +445,14 @@ test "whatever fails, a checkpoint that races a clock holds one whole version" w
   })
 }
 
+test "a slow checkpoint doesn't hold back the replies before it" with scenarios {
+  with_server(() => {
+    set_disk_fault(:slow(10s))
+    expect send("ann", "REMOVE c\nCHECKPOINT\nCHECKPOINT\n") == "OK\n"
+    for _ in 0..2 { expect write_bytes("ann", "", 1m).bytes() == "OK 0\n" }
+  })
+}
+
 test "a full disk fails the checkpoint, and training goes on" with scenarios {
   with_server(() => {
     set_disk_fault(:full)
