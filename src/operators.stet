@@ -44,6 +44,8 @@ fn take_checkpoint(edit connection: listener.Connection, folder: io.Folder, oper
       and any checkpoints.save(_, saved) returned _ { identical(saved, version) }
   }
 
+  connection.flush()  // Earlier replies don't wait for this one.
+
   // A save holds its version, the encoded parameters and the file. The check at the start leaves
   // that out, so checkpoints take turns with each other and with large requests.
   size = Hub.version().parameters.size

@@ -103,7 +103,8 @@ fn pull(
 
   wait_until_within_bound(edit connection, session, clock)
 
-  // This may wait too, so it comes before the grant.
+  // Memory may have to be waited for too, so that comes after earlier replies and before the grant.
+  connection.flush()
   connection.reserve_memory(size * format.width)
   version = Hub.pull(session, clock)
   bytes = vectors.encode(version.parameters.value, format) else fail Refusal.overflow
