@@ -65,6 +65,20 @@ test "only an operator's token signs in an operator" with scenarios {
   })
 }
 
+// Starts a server with these tokens for worker a and operator ann, and signs in with both.
+fn expect_tokens_work(of_worker: Str, of_operator: Str) {
+  settings: List<Text> = ["WORKER_TOKENS=a:{of_worker}", "OPERATOR_TOKENS=ann:{of_operator}"]
+  all: List<Str> = settings.map(text => text[..]) + arguments.words().list() + ["--staleness=0"]
+  scenarios.run(main, settings: all, () => {
+    expect send("a", "JOIN {of_worker}\n") == "OK 0 2\n"
+    expect send("ann", "OPERATOR {of_operator}\n") == "OK\n"
+  })
+}
+
+test "a token may be a phrase" with scenarios {
+  expect_tokens_work("correct horse battery staple", token("ann"))
+}
+
 test "wrong tokens from its address don't lock a worker out" with scenarios {
   with_server(() => {
     for i in 0..40 {
