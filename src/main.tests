@@ -79,6 +79,18 @@ test "a token may be a phrase" with scenarios {
   expect_tokens_work("correct horse battery staple", token("ann"))
 }
 
+// The settings take a token of up to 16,384 bytes, and a comma or a quote needs their JSON form.
+test "a token of any size and any characters signs in" with scenarios {
+  text = each(
+    "",
+    "x".repeat(16_382),
+    "two  spaces",
+    "é€😀\u{a0}",
+    List.filled_by(95, i => "{Char(u8(32 + i))}").join("").replace(",", "").replace("\"", ""),
+  )
+  expect_tokens_work("w{text}w", "o{text}o")
+}
+
 test "wrong tokens from its address don't lock a worker out" with scenarios {
   with_server(() => {
     for i in 0..40 {
