@@ -6,6 +6,9 @@ import ./vectors { Format }
 
 pub const max_line_size = 1_024
 
+// The settings take a token of up to 16,384 bytes.
+pub const max_greeting_size = max_line_size + 16_384
+
 // A connection's first request.
 pub type Greeting = worker(token: Text) | operator(token: Text)
 
@@ -15,10 +18,12 @@ pub type WorkerRequest = pull(clock: Int, format: Format) | push(Push)
 pub data Push { clock: Int, loss: F64, format: Format, byte_count: Int }
 pub type OperatorRequest = status | remove(worker: Name) | checkpoint
 
+// A token may have spaces in it, so it's the rest of the line.
 pub fn parse_greeting(line: [u8]) -> Greeting? {
-  match (try line.utf8()).words().list() {
-    ["JOIN", token] => :worker(token)
-    ["OPERATOR", token] => :operator(token)
+  text = (try line.utf8()).trim()
+  match text.words().list() {
+    ["JOIN", _, ..] => :worker(text.trim_prefix("JOIN").trim())
+    ["OPERATOR", _, ..] => :operator(text.trim_prefix("OPERATOR").trim())
     else => none
   }
 }

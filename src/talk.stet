@@ -49,7 +49,7 @@ pub fn handle_connection(
   claim never uses files except [operators.serve]
 
   connection.mark_idle()
-  line = connection.read_line(protocol.max_line_size)
+  line = connection.read_line(protocol.max_greeting_size)
   greeting = protocol.parse_greeting(line) else return connection.send("ERR bad_request\n")
   match greeting {
     :worker(token) => {
