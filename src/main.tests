@@ -581,6 +581,7 @@ test "bad tokens stop the server from starting" with scenarios {
       "WORKER_TOKENS=a:{token("ann")}",
       "WORKER_TOKENS=a:{token("a")},b:{token("a")}",
       "WORKER_TOKENS=a/b:{token("a")}",
+      "WORKER_TOKENS={token("a")}==:a",  // The name and the token are the wrong way around.
       "WORKER_TOKENS={"a".repeat(65)}:{token("a")}",
     )
     outcome = run_command("{tokens} {operator_tokens} {arguments} --staleness 1")
