@@ -590,6 +590,18 @@ test "bad tokens stop the server from starting" with scenarios {
   })
 }
 
+test "a refusal to start never prints a token, wherever it was put" with scenarios {
+  scenarios.run(main, autostart: false, () => {
+    secret = token("a") + each("==", "/", "é", "x".repeat(64))
+    form = each("S", "S:a", "b:b,S:a", "a:S,S:a", "a:S,b:S", "a:S,", "a:b:S,:")
+    outcome = run_command(
+      "WORKER_TOKENS={form.replace("S", secret)} {operator_tokens} {arguments} --staleness 1"
+    )
+    expect outcome.exit_code == 2
+    expect not (outcome.stdout + outcome.stderr).contains(token(""))
+  })
+}
+
 test "the server won't start on a port that's in use" with scenarios {
   with_server(() => expect_exit("{arguments} --staleness 1 --checkpoints other", 1, "8090"))
 }
