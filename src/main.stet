@@ -93,9 +93,10 @@ fn read_parameters(path: Path, size: VectorSize) -> List<F32> {
 fn start_training(options: Options, version: Version, names: [Text]) -> Training {
   var training = Training.new(version, options.staleness, options.learning_rate)
   for text in names.sorted() {
+    // The message leaves the text out, since it may be a token in the wrong place.
     name = Name.of(text) else fail config.invalid(
       "WORKER_TOKENS",
-      "{text} isn't a name of up to 64 letters, digits, -, _ and .",
+      "has a name that isn't up to 64 letters, digits, -, _ and .",
     )
 
     _ = training.join(name)
