@@ -1,5 +1,6 @@
 #!/usr/bin/env python3
 """Takes the largest model and the largest staleness through the built server."""
+import os
 import pathlib
 import struct
 import sys
@@ -64,6 +65,19 @@ def both_at_once_are_refused():
         process.kill()
 
 
+def endless_initial_parameters_are_refused():
+    os.mkfifo("endless")
+    pipe = os.open("endless", os.O_RDWR)  # While this is open, a reader never comes to the end.
+    os.write(pipe, bytes(4_096))
+    process = start(["a"], "--parameters 2 --staleness 0 --learning-rate 1 --initial endless")
+    try:
+        assert process.wait(20) == 2
+        assert "more than 8 bytes" in pathlib.Path("server.log").read_text()
+    finally:
+        process.kill()
+
+
 largest_model()
 largest_staleness()
 both_at_once_are_refused()
+endless_initial_parameters_are_refused()
