@@ -102,7 +102,8 @@ pub fn load_newest(folder: io.Folder, size: VectorSize) -> Version? {
 
   number = try folder.list_names().filter_map(name => number_in(name)).max()
   name = file_name(number)
-  version = decode(folder.read(name)) else fail config.exit_error(1, "{name} is damaged")
+  file = folder.read(name, max_bytes: header_size + 4 * vectors.max_size)
+  version = decode(file) else fail config.exit_error(1, "{name} is damaged")
   if version.number != number {
     fail config.exit_error(1, "{name} holds version {version.number}")
   }

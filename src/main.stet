@@ -81,7 +81,14 @@ fn first_version(options: Options, folder: io.Folder) -> Version {
 }
 
 fn read_parameters(path: Path, size: VectorSize) -> List<F32> {
-  bytes = io.read(path) catch e { fail config.invalid("--initial", "{e}") }
+  bytes = io.read(path, max_bytes: 4 * size) catch e {
+    if e.reason is :too_large {
+      fail config.invalid("--initial", "has more than {4 * size} bytes")
+    }
+
+    fail config.invalid("--initial", "{e}")
+  }
+
   if bytes.size != 4 * size {
     fail config.invalid("--initial", "has {bytes.size} bytes, and needs {4 * size}")
   }
