@@ -11,7 +11,7 @@ test "a step subtracts the mean gradient times the rate" {
 
 test "the largest gradients and losses don't overflow on the way to their mean" {
   largest = gradient(F64.max_value(), [F32.max_value()])
-  (next, averages) = step([F32.max_value()], [largest, largest], 1.0)
+  (next, averages) = step([F32.max_value()], List.filled(each(2, 3), largest), 1.0)
   expect next == [0.0]
   expect averages.loss == F64.max_value()
 }
