@@ -20,3 +20,10 @@ test "a small gradient isn't lost between large ones that cancel" {
   gradients = [gradient(0.0, [1e9]), gradient(0.0, [3.0]), gradient(0.0, [-1e9])]
   expect step([0.0], gradients, 1.0).0 == [-1.0]
 }
+
+test "the mean loss is between the lowest and the highest" (losses: List<F64>, copies: u8) {
+  finite = losses.filter(loss => loss.is_finite())
+  (some(lowest), some(highest)) = (finite.min(), finite.max()) else return
+  gradients = finite.flat_map(loss => List.filled(1 + copies % 8, gradient(loss, [0.0])))
+  expect lowest <= step([0.0], gradients, 1.0).1.loss <= highest
+}
