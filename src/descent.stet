@@ -51,6 +51,14 @@ pub fn step(parameters: [F32], gradients: [Gradient], rate: LearningRate) -> (Li
     next.push(F32(F64(parameter) - rate * mean))
   }
 
-  loss = gradients.sum(gradient => gradient.loss / count)
+  loss = mean_of(gradients.map(gradient => gradient.loss))
   (next, Averages { gradient_count: gradients.size, loss, gradient_norm: squares.sqrt() })
+}
+
+// Rounding could take the sum outside the values, and so even to an infinity.
+fn mean_of(values: [F64]) -> F64 {
+  require values.size > 0
+
+  mean = values.sum(value => value / F64(values.size))
+  mean.clamp(values.min() else never, values.max() else never)
 }
