@@ -2,8 +2,8 @@
 // race can be repeated.
 import tasks
 import server/scenarios {
-  checkpoint, close, count_writes_containing, kill, power_loss, read_file_bytes, run_command,
-  send_sigterm, set_disk_fault, start, wait, write_bytes, write_file,
+  checkpoint, close, count_files_containing, count_writes_containing, kill, power_loss,
+  read_file_bytes, run_command, send_sigterm, set_disk_fault, start, wait, write_bytes, write_file,
 }
 import ./clients {
   arguments, join, operator_tokens, pull, push, push_request, receive_version, remove, send, status,
@@ -476,6 +476,21 @@ test "a slow checkpoint doesn't hold back the replies before it" with scenarios 
     set_disk_fault(:slow(10s))
     expect send("ann", "REMOVE c\nCHECKPOINT\nCHECKPOINT\n") == "OK\n"
     for _ in 0..2 { expect write_bytes("ann", "", 1m).bytes() == "OK 0\n" }
+  })
+}
+
+test "a restart clears away a checkpoint that a crash interrupted" with scenarios {
+  with_server(() => {
+    expect take_checkpoint() == "OK 0\n"
+    finish_clock(0, [2.0, 2.0])
+    set_disk_fault(:slow(10s))
+    expect take_checkpoint() == ""
+    kill()
+    set_disk_fault(:ok)
+    expect count_files_containing("SSP1") == 2
+    start([])
+    expect resumed_version() == "OK 0 8 [0, 0]"
+    expect count_files_containing("SSP1") == 1
   })
 }
 
