@@ -24,7 +24,8 @@
   restart without its token.
 - A checkpoint holds only the version. After a restart every configured worker is live at that
   clock, even one that had been removed, and gradients for open clocks have to be pushed again.
-- A checkpoint is only taken when an operator asks, and not at shutdown. None is ever deleted.
+- A checkpoint is only taken when an operator asks, and not at shutdown. None is ever deleted,
+  but a start removes the hidden file that's left if a crash interrupts one.
 - The server won't start if the newest checkpoint is damaged or has another number of parameters, or
   if another server is using the folder.
 - It won't start unless workers × (s + 4) + 2 copies of the parameters fit in 70% of its memory

@@ -1,5 +1,6 @@
 // A stale-synchronous parameter server. README.md describes its settings and its protocol.
 import cli
+import file_changes
 import io
 import logging
 import net
@@ -123,6 +124,11 @@ fn main() {
   folder = io.Folder.open_or_create(options.checkpoints.path())
   _lock = folder.lock(0s) catch io.Error { reason: :busy, .. } {
     fail config.exit_error(1, "another server is using the folder of checkpoints")
+  }
+
+  // A crash during a checkpoint leaves a hidden file behind.
+  _ = file_changes.remove_temps(options.checkpoints.path()) catch e {
+    logging.warn("unfinished checkpoints weren't removed", [("reason", "{e}")])
   }
 
   with Hub = hub.State.new(start_training(options, first_version(options, folder), worker_names)) {
