@@ -153,8 +153,12 @@ fn State.wake_workers_within_bound(edit self) {
     }
   }
 
-  within_bound = @training.workers.filter(worker => not @training.is_too_far_ahead(worker.clock))
-  for worker in within_bound { @wake(worker.name) }
+  // This goes by position, since a copy of a worker would include all of its open gradients.
+  for index in 0..@training.workers.size {
+    if not @training.is_too_far_ahead(@training.workers[index].clock) {
+      @wake(@training.workers[index].name)
+    }
+  }
 }
 
 fn State.pull(self, session: Session, clock: Int) -> Version fails Refusal {
