@@ -4,7 +4,7 @@ import tasks
 import server/listener
 import server/waiters
 import ./descent { Gradient }
-import ./hub { Hub, Session }
+import ./hub { Hub, Session, Welcome }
 import ./progress
 import ./protocol { Push }
 import ./refusal { Refusal }
@@ -35,32 +35,51 @@ pub fn serve(edit connection: listener.Connection, name: Name) {
   claim never uses Hub.pull except [pull]
   claim never uses Hub.push except [push]
 
+  // Nothing else can reply, so an "OK" always comes from a request that succeeded.
+  claim never uses listener.Connection.send except [send_welcome, pull, push, refuse]
+  claim before send_welcome(_, sent) { last Hub.join returned welcome and sent == welcome }
+
   // A worker can do none of an operator's work.
   claim never uses Hub except [Hub.join, Hub.is_latest, Hub.answer_waiter, Hub.pull, Hub.push]
   claim never uses files
 
   welcome = Hub.join(name)
   logging.info("worker joined", [("worker", "{name}"), ("clock", "{welcome.clock}")])
-  connection.send("OK {welcome.clock} {welcome.size}\n")
+  send_welcome(edit connection, welcome)
   loop {
     connection.mark_idle()  // A shutdown doesn't wait for a connection that is between requests.
     line = read_request_line(edit connection, welcome.session)
-    request = protocol.parse_worker_request(line) else return connection.send("ERR bad_request\n")
+    request = protocol.parse_worker_request(line) else return refuse(edit connection, "bad_request")
+
     match request {
       :pull(clock, format) => pull(edit connection, welcome.session, clock, format, welcome.size)
       :push(header) => {
         // A gradient of the wrong size isn't read, so the next request couldn't be found.
         if header.byte_count != welcome.size * header.format.width {
-          return connection.send("ERR {Refusal.wrong_size.name}\n")
+          return refuse(edit connection, Refusal.wrong_size.name)
         }
 
         push(edit connection, welcome.session, header)
       }
     } catch Refusal(reason) {
       logging.warn("request refused", [("worker", "{name}"), ("reason", "{reason.name}")])
-      connection.send("ERR {reason.name}\n")
+      refuse(edit connection, reason.name)
     }
   }
+}
+
+fn send_welcome(edit connection: listener.Connection, welcome: Welcome) {
+  claim before listener.Connection.send(_, bytes) {
+    bytes == "OK {welcome.clock} {welcome.size}\n".bytes
+  }
+
+  connection.send("OK {welcome.clock} {welcome.size}\n")
+}
+
+fn refuse(edit connection: listener.Connection, reason: Str) {
+  claim before listener.Connection.send(_, bytes) { bytes.starts_with("ERR ") }
+
+  connection.send("ERR {reason}\n")
 }
 
 // A connection that has been replaced stays open, so that its process can be told so and doesn't
@@ -143,6 +162,10 @@ fn push(edit connection: listener.Connection, session: Session, header: Push) {
   }
 
   claim Hub.push.calls.size <= 1
+
+  // It reads the bytes that its line announced, and no others.
+  claim before listener.Connection.read_exact(_, count) { count == header.byte_count }
+  claim listener.Connection.read_exact.calls.size <= 1
 
   // A push is only confirmed if the hub took it.
   claim before listener.Connection.send(_, _) { Hub.push returned _ }
