@@ -9,9 +9,29 @@ import ./protocol
 import ./refusal { Refusal }
 import ./training { Name }
 
+// The reply is a refusal, or it comes from doing what the latest request asked.
+spec fn answers_request(reply: [u8]) -> Bool {
+  reply.starts_with("ERR ")
+    or last protocol.parse_operator_request(_) returned some(request) and match request {
+      :status => last status_reply(_) returned text and reply == text.bytes
+      :remove(worker) => last Hub.remove(removed) returned _ and removed == worker
+      :checkpoint => last take_checkpoint(_, _, _) returned text and reply == text.bytes
+    }
+}
+
 pub fn serve(edit connection: listener.Connection, operator: Str, folder: io.Folder) {
   // An operator can't act as a worker.
   claim never uses Hub except [Hub.status, Hub.remove, Hub.version]
+
+  // The first reply is to the greeting.
+  claim before listener.Connection.send(_, reply) {
+    not protocol.parse_operator_request called or answers_request(reply)
+  }
+
+  // A worker is only removed when the operator has just asked for that.
+  claim before Hub.remove(worker) {
+    last protocol.parse_operator_request(_) returned some(:remove(asked)) and worker == asked
+  }
 
   logging.info("operator signed in", [("operator", "{operator}")])
   connection.send("OK\n")
