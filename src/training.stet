@@ -56,6 +56,7 @@ pub type Training {
 
 pub fn Training.new(version: Version, staleness: Staleness, rate: LearningRate) -> Training {
   claim result.staleness == staleness and identical(result.rate, rate)
+  claim identical(result.version, version) and result.workers.is_empty()
 
   Training { version, staleness, rate }
 }
@@ -101,6 +102,7 @@ spec fn follows(
 ) -> Bool {
   count = version.number - before.number
   count >= 0
+    and (count == 0 or not queues.is_empty())
     and identical(version.parameters.value, trained(before.parameters.value, queues, rate, count))
     and workers.size == queues.size
     and every i, queue in queues {
