@@ -3,41 +3,14 @@
 import contextlib
 import shutil
 import socket
-import struct
 import sys
 from concurrent.futures import ThreadPoolExecutor
 
 sys.dont_write_bytecode = True
-from support.harness import HOST, PORT, join, refusal, server, sign_in_operator
-
-# This is more than the server holds before it makes its check, and less than a large vector.
-SLACK = 512 << 10
+from support.harness import HOST, PORT, join, server, sign_in_operator
+from support.setting import SLACK, Setting
 
 CROWD_SIZE = 950
-
-
-class Setting:
-    def __init__(self, workers, staleness, parameters):
-        self.names = [f"worker-{number}" for number in range(workers)]
-        self.staleness, self.parameters = staleness, parameters
-        self.options = f"--parameters {parameters} --staleness {staleness} --learning-rate 1"
-
-        # The least memory limit that NOTES.md allows.
-        copies = workers * (staleness + 4) + 2
-        self.edge = int(copies * (parameters * 4.5 + 128) / 0.7)
-
-    def starts(self, memory):
-        log = refusal(self.names, self.options, memory=memory)
-        assert log is None or "there isn't memory" in log
-        return log is None
-
-    def train(self, worker, clocks):
-        """Pushes 1 for each parameter, so that each one is -v in version v."""
-        gradient = struct.pack("<f", 1) * self.parameters
-        for _ in range(clocks):
-            version, size = worker.request(f"PULL {worker.clock} f32")
-            assert worker.stream.read(size) == struct.pack("<f", -version) * self.parameters
-            [worker.clock] = worker.request(f"PUSH {worker.clock} 1 f32 {size}", gradient)
 
 
 def crowd(stack, greeting):
@@ -50,8 +23,9 @@ def crowd(stack, greeting):
 
 def holds_all_the_open_gradients(setting, strangers_send=None):
     assert not setting.starts(setting.edge - SLACK)
-    with ThreadPoolExecutor(len(setting.names)) as pool, contextlib.ExitStack() as stack:
-        with server(setting.names, setting.options, setting.edge + SLACK) as operator:
+    with ThreadPoolExecutor(len(setting.names)) as pool:
+        at_edge = server(setting.names, setting.options, setting.edge + SLACK)
+        with at_edge as operator, contextlib.ExitStack() as stack:
             slow, *fast = [join(name) for name in setting.names]
             if strangers_send is not None:
                 crowd(stack, strangers_send)
@@ -80,35 +54,6 @@ def takes_checkpoints_at_once_while_training(setting):
                 operator.result(60)
     shutil.rmtree("saved")
 
-
-def trains_after_transfers_that_hang(setting, begin_transfer):
-    """A worker hangs partway through a transfer at each clock, and a new process takes over."""
-    with server(setting.names, setting.options, setting.edge + SLACK):
-        hung, others = [], [join(name) for name in setting.names[1:]]
-        for _ in range(16):
-            worker = join(setting.names[0])
-            begin_transfer(worker)
-            hung.append(worker)
-            for worker in [join(setting.names[0]), *others]:
-                setting.train(worker, 1)
-    shutil.rmtree("saved")
-
-
-def begin_push(worker, share):
-    worker.stream.write(f"PUSH {worker.clock} 1 f32 {4 * worker.size}\n".encode())
-    worker.stream.write(bytes(int(4 * worker.size * share)))
-    worker.stream.flush()
-
-
-for begin_transfer in [
-    lambda worker: worker.request(f"PULL {worker.clock} f32"),
-    lambda worker: worker.request(f"PULL {worker.clock} f16"),
-    lambda worker: begin_push(worker, 0.01),
-    lambda worker: begin_push(worker, 0.9),
-]:
-    trains_after_transfers_that_hang(
-        Setting(workers=2, staleness=0, parameters=1 << 22), begin_transfer
-    )
 
 takes_checkpoints_at_once_while_training(Setting(workers=1, staleness=0, parameters=1 << 22))
 holds_all_the_open_gradients(Setting(workers=3, staleness=1, parameters=1 << 22))
