@@ -8,6 +8,15 @@
   removed, since the average is of what live workers pushed. Clocks that were already applied stay.
 - **Which version does a pull get?** The newest. Version v is the parameters after clocks 0 to v - 1
   were applied, so a pull for clock c gets a version from c - s to c.
+- **Should a removal last?** It doesn't: a removed worker may JOIN again, and comes back at the
+  slowest clock, and a restart makes every worker live. To shut one out for good, restart without
+  its token. The alternative is to refuse it until an operator lets it back in.
+- **Should a step that overflows be refused?** It's applied, so one huge but finite gradient can
+  make a parameter infinite. Every pull and checkpoint then gets `overflow`, and what was trained
+  since the last checkpoint is lost. The alternative is to stop at the last finite version.
+- **Should a short token be refused?** One of under 16 bytes only gets a warning. Wrong tokens only
+  lead to `try_later` from a public address, and never for a token of 16 bytes or more, so on a
+  private network a short one can be guessed at full speed.
 
 ## Rules that must always hold
 1. No worker receives parameters while its clock is more than the slowest live worker's clock plus
@@ -20,12 +29,12 @@
 6. Only a worker can push under its name, and only an operator can watch, remove or checkpoint.
 
 ## Other rules
-- A removed worker may JOIN again, and comes back at the slowest clock. To shut one out for good,
-  restart without its token.
 - A checkpoint holds only the version. After a restart every configured worker is live at that
   clock, even one that had been removed, and gradients for open clocks have to be pushed again.
 - A checkpoint is only taken when an operator asks, and not at shutdown. None is ever deleted,
   but a start removes the hidden file that's left if a crash interrupts one.
+- The folder of checkpoints is opened once. If it's moved while the server runs, later checkpoints
+  go with it, and a restart only looks in the place that it's given.
 - The server won't start if the newest checkpoint is damaged or has another number of parameters, or
   if another server is using the folder.
 - It won't start unless workers × (s + 4) + 2 copies of the parameters fit in 70% of its memory
@@ -37,12 +46,14 @@
   replaced, once that has been silent for about 5 seconds. A replaced one otherwise stays open, and
   its 24 hours of silence (below) may count from when it was replaced.
 - When memory is short, a checkpoint waits for its turn, as a large pull or push does. One that
-  can't get any for up to a minute ends with `try_later`.
+  can't get any for up to a minute ends with `try_later`. A transfer that stalls may then be ended
+  within seconds.
+- Training never waits for the log. If standard error fails or isn't read in time, lines are
+  dropped, and a later line says how many.
 - It exits with 2 for a bad setting, and 1 for any other failure.
 - A worker's name has 1 to 64 letters, digits, `-`, `_` and `.`. No token may be both a worker's and
   an operator's, or two workers'.
-- Wrong tokens only lead to `try_later` from a public address, and never for a token of 16 bytes or
-  more. So it's a token's length and randomness that keep it from being guessed.
+- A token may have spaces inside it, and up to 16,384 bytes.
 - A loss has to be a finite number, or the push is a `bad_request`.
 - A pull waits with no time limit. A signed-in connection is closed after 24 hours of silence
   between requests, or 60 seconds in the middle of one. Before it signs in, the limit is 60 seconds.
