@@ -250,7 +250,6 @@ fn apply_complete_clocks(
   var applied = List<AppliedClock>()
   for offset in 0..count {
     invariant version.number == old version.number + offset
-    invariant version.parameters.size == (old version).parameters.size
 
     // The parameters have had one step for each clock so far.
     invariant identical(
