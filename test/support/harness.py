@@ -16,16 +16,18 @@ def token(name):
     return f"{name}-0123456789abcdef"
 
 
-def start(workers, options, memory=None, files=None):
+def token_list(names):
+    return ",".join(f"{name}:{token(name)}" for name in names)
+
+
+def start(workers, options, memory=None, files=None, operators=("ann",)):
     """Starts the server, which logs to server.log, with limits on its bytes and its open files."""
 
     def limit_files():
         resource.setrlimit(resource.RLIMIT_NOFILE, (files, files))
 
     environment = dict(
-        os.environ,
-        WORKER_TOKENS=",".join(f"{name}:{token(name)}" for name in workers),
-        OPERATOR_TOKENS=f"ann:{token('ann')}",
+        os.environ, WORKER_TOKENS=token_list(workers), OPERATOR_TOKENS=token_list(operators)
     )
     if memory is not None:
         environment["STET_MEMORY"] = str(memory)
@@ -54,12 +56,12 @@ def refusal(workers, options, **limits):
 
 
 @contextlib.contextmanager
-def server(workers, options, memory=None, files=None):
-    """Runs the server for the length of a `with`, and gives it an operator's connection."""
-    process = start(workers, options, memory, files)
+def server(workers, options, memory=None, files=None, operators=("ann",)):
+    """Runs the server for the length of a `with`, and gives it the first operator's connection."""
+    process = start(workers, options, memory, files, operators)
     try:
         assert process.stdout.readline().startswith(b"listening"), "the server didn't start"
-        yield sign_in_operator()
+        yield sign_in_operator(operators[0])
         process.terminate()
         assert process.wait(30) == 0, "the server didn't stop cleanly"
     except BaseException:
@@ -73,7 +75,7 @@ def join(name):
     return Worker(HOST, PORT, token(name))
 
 
-def sign_in_operator():
+def sign_in_operator(name="ann"):
     operator = Connection(HOST, PORT)
-    operator.request(f"OPERATOR {token('ann')}")
+    operator.request(f"OPERATOR {token(name)}")
     return operator
