@@ -56,10 +56,9 @@ fn check_memory(options: Options, worker_count: Size) {
 }
 
 // A live worker that couldn't connect would hold the others back for good.
-fn check_connections(access: Access) {
+fn check_connections(access: Access, room: Int) {
   // The spare one lets a worker take over from its old connection.
   needed = access.workers.names().size + access.operators.names().size + 1
-  room = talk.options.effective_max_connections()
   if needed <= room { return }
   fail config.invalid(
     "WORKER_TOKENS",
@@ -114,12 +113,14 @@ fn start_training(options: Options, version: Version, names: [Text]) -> Training
 }
 
 // The exit code is 2 for a bad setting, and 1 for any other failure.
-fn main() {
+fn main() { run(talk.options) }
+
+pub fn run(listener_options: listener.Options) {
   options = cli.read<Options>("parameter-server")
   access = read_access()
   worker_names = access.workers.names()
   check_memory(options, worker_names.size)
-  check_connections(access)
+  check_connections(access, listener_options.effective_max_connections())
 
   folder = io.Folder.open_or_create(options.checkpoints.path())
   _lock = folder.lock(0s) catch io.Error { reason: :busy, .. } {
@@ -135,7 +136,7 @@ fn main() {
     has_listened = listener.serve(
       options.listen.host,
       options.listen.port,
-      talk.options,
+      listener_options,
       port => Console.line("listening on {options.listen.line_with_port(port)}"),
       connection => talk.handle_connection(edit connection, access, folder),
       talk.send_goodbye,

@@ -1,0 +1,139 @@
+// Runs the server with room for only a few connections, to see which of them make way.
+import server/listener
+import server/scenarios { close, wait, write_bytes }
+import ./clients { arguments, send, token }
+import ./main
+import ./talk
+
+const room = 6
+
+// An operator has the name of a worker, and is someone else all the same.
+table Person   | greeting: Str | secret: Str  | welcome: Str {
+  worker_a     | "JOIN"        | "a"          | "OK 0 2\n"
+  worker_b     | "JOIN"        | "b"          | "OK 0 2\n"
+  operator_a   | "OPERATOR"    | "operator-a" | "OK\n"
+  operator_ann | "OPERATOR"    | "ann"        | "OK\n"
+}
+
+fn small_main() -> u8 {
+  main.run(listener.Options { ..talk.options, max_connections: room }) catch e { panic("{e}") }
+  0
+}
+
+fn with_small_server(scenario: fn()) {
+  workers = "WORKER_TOKENS=a:{token("a")},b:{token("b")}"
+  operators = "OPERATOR_TOKENS=a:{token("operator-a")},ann:{token("ann")}"
+  settings: List<Str> = [workers, operators, "--staleness=0"] + arguments.words().list()
+  scenarios.run(small_main, settings: settings, scenario)
+}
+
+// Returns false if the server is full.
+fn sign_in(connection: Str, person: Person) -> Bool {
+  reply = send(connection, "{person.greeting} {token(person.secret)}\n")
+  expect reply == person.welcome or reply == "ERR try_later\n"
+  reply == person.welcome
+}
+
+// The server has nothing to say to a connection that's between requests, even when it closes it.
+fn is_closed(connection: Str) -> Bool {
+  reply = write_bytes(connection, "", 1ms)
+  expect reply.bytes().is_empty()
+  reply.is_closed()
+}
+
+const first_status = "OK 0 2\na 0 -\nb 0 -\n"
+
+// ## Drawn steps
+
+type Slot = Int where 0 <= it < room
+type Burst = Int where 1 <= it <= room
+type Pause = Int where 1 <= it <= 12
+
+type Step =
+  | sign_in(Person, Burst)  // on that many new connections, which are left open
+  | request(Slot)
+  | hang_up(Slot)
+  | pause(seconds: Pause)
+
+type Steps = List<Step> where it.size <= 24
+
+// A connection that has signed in and is still open.
+data Caller {
+  connection: Text,
+  person: Person,
+  spoke_at: MonotonicTime,
+  outdated_at: MonotonicTime? = none,  // when its person signed in on a later connection
+}
+
+// "About 5 seconds" is from 4 to 6, and may count from when the later connection signed in.
+fn Caller.may_make_way(self) -> Bool {
+  @outdated_at is not none and Clock.monotonic() - @spoke_at >= 4s
+}
+
+fn Caller.must_make_way(self) -> Bool {
+  @outdated_at is some(outdated_at) and Clock.monotonic() - max(@spoke_at, outdated_at) >= 6s
+}
+
+type Crowd { callers: List<Caller> = [], attempts: Int = 0 }
+
+fn Crowd.sign_in(edit self, person: Person) {
+  @attempts += 1
+  connection = "connection {@attempts}"
+  was_full = @callers.size == room
+  must_get_in = not was_full or @callers.any(caller => caller.must_make_way())
+  got_in = sign_in(connection, person)
+  expect got_in or not must_get_in
+
+  closed = @callers.filter(caller => is_closed(caller.connection))
+  expect closed.size == if was_full and got_in { 1 } else { 0 }
+  expect closed.all(caller => caller.may_make_way())
+  @callers.retain(caller => not closed.has(caller))
+  if not got_in { return close(connection) }
+
+  now = Clock.monotonic()
+  for edit caller in @callers {
+    if caller.person == person and caller.outdated_at is none { caller.outdated_at = now }
+  }
+
+  @callers.push(Caller { connection, person, spoke_at: now })
+}
+
+fn Caller.make_request(edit self) {
+  if @person is :operator_a | :operator_ann {
+    expect send(@connection, "STATUS\n") == first_status
+  } else {
+    expect clients.pull(@connection, 0)
+      == if @outdated_at is none { "OK 0 8 [0, 0]" } else { "ERR replaced\n" }
+  }
+
+  @spoke_at = Clock.monotonic()
+}
+
+fn Crowd.take_step(edit self, step: Step) {
+  match step {
+    :sign_in(person, count) => for _ in 0..count { @sign_in(person) }
+    :request(slot) => if edit @callers.get(slot) is some(caller) { caller.make_request() }
+    :hang_up(slot) => if slot < @callers.size {
+      close(@callers.remove(slot).connection)
+      wait(10ms)
+    }
+    :pause(seconds) => wait(1s * seconds)
+  }
+}
+
+test "silent connections keep nobody out, and only earlier ones make way" (steps: Steps)
+    with scenarios {
+  with_small_server(() => {
+    var crowd = Crowd {}
+    for step in steps { crowd.take_step(step) }
+
+    // Whatever has been left open, everyone gets in.
+    for person in Person.all {
+      wait(6s)
+      crowd.sign_in(person)
+      expect crowd.callers.last()?.connection == "connection {crowd.attempts}"
+    }
+
+    for edit caller in crowd.callers { caller.make_request() }
+  })
+}
