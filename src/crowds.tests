@@ -1,6 +1,7 @@
 // Runs the server with room for only a few connections, to see which of them make way.
+import tasks
 import server/listener
-import server/scenarios { close, wait, write_bytes }
+import server/scenarios { close, set_disk_fault, wait, write_bytes }
 import ./clients { arguments, send, token }
 import ./main
 import ./talk
@@ -42,6 +43,57 @@ fn is_closed(connection: Str) -> Bool {
 }
 
 const first_status = "OK 0 2\na 0 -\nb 0 -\n"
+
+// Ann signs in again and again, more slowly than silent connections make way, until every one
+// that could make way has done so.
+fn poll_for_a_while() {
+  for _ in 0..2 * room {
+    expect sign_in("poll at {Clock.now()}", :operator_ann)
+    wait(2s)
+  }
+}
+
+// ## Requests in progress
+
+test "a connection doesn't make way while it waits for a reply, but does after it" with scenarios {
+  with_small_server(() => {
+    for connection in ["earlier", "later"] { expect sign_in(connection, :operator_ann) }
+    set_disk_fault(:slow(1m))
+    expect send("earlier", "STATUS\nCHECKPOINT\n") == first_status
+    poll_for_a_while()
+    expect write_bytes("earlier", "", 1h).bytes() == "OK 0\n"
+    poll_for_a_while()
+    expect is_closed("earlier")
+  })
+}
+
+test "an operator's connection doesn't make way partway through a request" with scenarios {
+  with_small_server(() => {
+    expect sign_in("earlier", :operator_ann)
+    if each(false, true) { expect sign_in("later", :operator_ann) }
+    wait(10s)
+    expect send("earlier", "STA") == ""
+    poll_for_a_while()
+    expect send("earlier", "TUS\n") == first_status
+  })
+}
+
+test "a request that races a newcomer is answered, or else isn't carried out" with scenarios {
+  with_small_server(() => {
+    expect sign_in("earlier", :operator_ann)
+    wait(10s)
+    for person in Person.all { expect sign_in(person.name, person) }
+    wait(10s)
+    expect sign_in("the last place", :worker_a)
+    (reply, _) = simulate(
+      only: [],
+      () => tasks.all(() => send("earlier", "REMOVE b\n"), () => sign_in("newcomer", :operator_a)),
+    )
+
+    expect (reply, send("operator_ann", "STATUS\n")) is ("OK\n", "OK 0 1\na 0 -\n")
+      | ("", "OK 0 2\na 0 -\nb 0 -\n")
+  })
+}
 
 // ## Drawn steps
 

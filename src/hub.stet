@@ -7,12 +7,24 @@ import ./descent { Gradient }
 import ./refusal { Refusal }
 import ./training { AppliedClock, Name, Removal, Training, Version }
 
-pub shared port Hub = State { join, is_latest, answer_waiter, pull, push, status, remove, version }
+pub shared port Hub = State {
+  join,
+  is_latest,
+  answer_waiter,
+  pull,
+  push,
+  begin_visit,
+  is_latest_visit,
+  status,
+  remove,
+  version,
+}
 
 pub type State {
   training: Training,
   latest_sessions: Map<Name, Session> = Map(),
   session_count: Int = 0,
+  visit_counts: Map<Text, Int> = Map(),  // how many times each operator has signed in
   waiters: Waiters = Waiters.new(),
 }
   // Each session is listed under its own worker, and the next one gets a number that none has had.
@@ -190,6 +202,26 @@ fn State.push(edit self, session: Session, gradient: Gradient) -> List<AppliedCl
 }
 
 // ## Operators
+
+// One connection on which an operator has signed in. Unlike a session, it goes on working when
+// there's a later one.
+pub type Visit { operator: Text, number: Int }
+
+const visits = tasks.Notify.new()
+
+// This is woken when the operator signs in again.
+pub fn Visit.next_sign_in(self) -> tasks.Notify { visits.derive_from_text(@operator) }
+
+fn State.begin_visit(edit self, operator: Str) -> Visit {
+  @visit_counts.increment(operator)
+  visit = Visit { operator, number: @visit_counts[operator] }
+  visit.next_sign_in().wake_all()
+  visit
+}
+
+fn State.is_latest_visit(self, visit: Visit) -> Bool {
+  @visit_counts.get(visit.operator) == visit.number
+}
 
 pub data Status { version: Int, workers: List<WorkerStatus> }
 pub data WorkerStatus { name: Name, clock: Int, loss: F64? }

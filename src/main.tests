@@ -312,6 +312,26 @@ test "a connection is closed after 24 hours of silence between requests" with sc
   })
 }
 
+test "signing in again doesn't change when an operator's earlier connection ends" with scenarios {
+  with_server(() => {
+    for connection in ["silent", "used"] {
+      expect send(connection, "OPERATOR {token("ann")}\n") == "OK\n"
+      wait(10h)
+    }
+
+    expect send("latest", "OPERATOR {token("ann")}\n") == "OK\n"
+    expect send("used", "CHECKPOINT\n") == "OK 0\n"
+    wait(4h - 1m)
+    expect not is_closed("silent")
+    wait(2m)
+    expect is_closed("silent")
+    wait(20h - 2m)
+    expect not is_closed("used")
+    wait(2m)
+    expect is_closed("used")
+  })
+}
+
 test "a push that falls silent for a minute is dropped, and can be sent again" with scenarios {
   with_server(() => {
     for name in ["b", "c"] { expect push(name, 0, [0.0, 0.0]) == "OK 1\n" }
@@ -623,6 +643,7 @@ test "the server won't start on a port that's in use" with scenarios {
 
 test "a shutdown doesn't wait for an idle client" with scenarios {
   with_server(() => {
+    expect send("ann again", "OPERATOR {token("ann")}\n") == "OK\n"
     since = checkpoint()
     send_sigterm()
     expect since.exit_codes() == [0]

@@ -3,7 +3,7 @@ import io
 import logging
 import server/listener
 import ./checkpoints
-import ./hub { Hub, Status }
+import ./hub { Hub, Status, Visit }
 import ./progress
 import ./protocol
 import ./refusal { Refusal }
@@ -21,7 +21,13 @@ spec fn answers_request(reply: [u8]) -> Bool {
 
 pub fn serve(edit connection: listener.Connection, operator: Str, folder: io.Folder) {
   // An operator can't act as a worker.
-  claim never uses Hub except [Hub.status, Hub.remove, Hub.version]
+  claim never uses Hub except [
+    Hub.begin_visit,
+    Hub.is_latest_visit,
+    Hub.status,
+    Hub.remove,
+    Hub.version,
+  ]
 
   // The first reply is to the greeting.
   claim before listener.Connection.send(_, reply) {
@@ -33,10 +39,12 @@ pub fn serve(edit connection: listener.Connection, operator: Str, folder: io.Fol
     last protocol.parse_operator_request(_) returned some(:remove(asked)) and worker == asked
   }
 
+  visit = Hub.begin_visit(operator)
   logging.info("operator signed in", [("operator", "{operator}")])
   connection.send("OK\n")
   loop {
     connection.mark_idle()  // A shutdown doesn't wait for a connection that is between requests.
+    wait_for_request(edit connection, visit)
     line = connection.read_line(protocol.max_line_size)
     request = protocol.parse_operator_request(line) else return connection.send("ERR bad_request\n")
     reply = match request {
@@ -48,6 +56,29 @@ pub fn serve(edit connection: listener.Connection, operator: Str, folder: io.Fol
     }
 
     connection.send(reply)
+  }
+}
+
+// Once its operator has signed in again, a connection gives up its place if the server is full. It
+// only does so during this wait, so a request that has begun gets its reply.
+fn wait_for_request(edit connection: listener.Connection, visit: Visit) {
+  (timeout, policy) = (connection.idle_timeout, connection.evict_when_full)
+  deadline = Clock.monotonic() + timeout
+  match connection.wait_for_input_or(
+    visit.next_sign_in(),
+    timeout,
+    () => not Hub.is_latest_visit(visit),
+  ) {
+    :input => {}
+    :timed_out => fail listener.EndReason.idle
+    :condition_met => {
+      // The listener never evicts from the wait above, so the rest of it is spent in a read.
+      connection.idle_timeout = deadline - Clock.monotonic()
+      connection.evict_when_full = :any_idle
+      _ = connection.peek(1)
+      connection.idle_timeout = timeout
+      connection.evict_when_full = policy
+    }
   }
 }
 
