@@ -2,7 +2,7 @@
 import tasks
 import server/listener
 import server/scenarios { close, set_disk_fault, wait, write_bytes }
-import ./clients { arguments, send, token }
+import ./clients { arguments, push_request, send, token }
 import ./main
 import ./talk
 
@@ -75,6 +75,22 @@ test "an operator's connection doesn't make way partway through a request" with 
     expect send("earlier", "STA") == ""
     poll_for_a_while()
     expect send("earlier", "TUS\n") == first_status
+  })
+}
+
+test "a latest connection keeps its place however slowly its request arrives" with scenarios {
+  with_small_server(() => {
+    (person, request, reply) = each(
+      (Person.worker_a, push_request(0, [2.0, 4.0]), "OK 1\n"),
+      (Person.operator_a, concat(["STATUS\n"]), first_status),
+    )
+    expect sign_in("slow", person)
+    for byte in request[..request.size - 1] {
+      expect send("slow", [byte]) == ""
+      poll_for_a_while()
+    }
+
+    expect send("slow", request[request.size - 1..]) == reply
   })
 }
 
