@@ -33,6 +33,12 @@ spec fn is_signed_in(name: Str, tokens: config.Tokens) -> Bool {
     and identical(checked, tokens)
 }
 
+// The listener can't end it to make room, unless someone has signed in on a later connection.
+spec fn keeps_place_while_latest(connection: listener.Connection) -> Bool {
+  connection.evict_when_full == :never
+    or listener.Connection.wait_for_input_or returned :condition_met
+}
+
 // A line that isn't a request ends the connection, since the client may be speaking some other
 // protocol. So does a wrong token.
 pub fn handle_connection(
@@ -47,6 +53,14 @@ pub fn handle_connection(
   claim before operators.serve(_, name, _) { is_signed_in(name, access.operators) }
   claim never uses hub.Hub except [workers.serve, operators.serve]
   claim never uses files except [operators.serve]
+
+  // From its sign-in on, that holds at each wait in which the listener may evict a connection.
+  claim before listener.Connection.read_line(reader, _) {
+    not sign_in called or keeps_place_while_latest(reader)
+  }
+
+  claim before listener.Connection.read_exact(reader, _) { keeps_place_while_latest(reader) }
+  claim before listener.Connection.peek(reader, _) { keeps_place_while_latest(reader) }
 
   connection.mark_idle()
   line = connection.read_line(protocol.max_greeting_size)
