@@ -62,7 +62,7 @@ pub fn serve(edit connection: listener.Connection, operator: Str, folder: io.Fol
 // Once its operator has signed in again, a connection gives up its place if the server is full. It
 // only does so during this wait, so a request that has begun gets its reply.
 fn wait_for_request(edit connection: listener.Connection, visit: Visit) {
-  (timeout, policy) = (connection.idle_timeout, connection.evict_when_full)
+  timeout = connection.idle_timeout
   deadline = Clock.monotonic() + timeout
   match connection.wait_for_input_or(
     visit.next_sign_in(),
@@ -77,7 +77,7 @@ fn wait_for_request(edit connection: listener.Connection, visit: Visit) {
       connection.evict_when_full = :any_idle
       _ = connection.peek(1)
       connection.idle_timeout = timeout
-      connection.evict_when_full = policy
+      connection.evict_when_full = :never
     }
   }
 }

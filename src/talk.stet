@@ -82,6 +82,7 @@ fn sign_in(edit connection: listener.Connection, token: Str, tokens: config.Toke
   match auth_throttle.verify_token_text(connection.socket, token, tokens) {
     :valid(name) => {
       connection.idle_timeout = signed_in_idle_timeout
+      connection.evict_when_full = :never  // By default, a slow request may be evicted.
       return name
     }
     :invalid => connection.send("ERR denied\n")
