@@ -91,6 +91,10 @@ test "a token of any size and any characters signs in" with scenarios {
   expect_tokens_work("w{text}w", "o{text}o")
 }
 
+test "a token of 16 bytes signs in" with scenarios {
+  expect_tokens_work("0123456789abcdef", "fedcba9876543210")
+}
+
 test "wrong tokens from its address don't lock a worker out" with scenarios {
   with_server(() => {
     for i in 0..40 {
@@ -622,6 +626,24 @@ test "bad tokens stop the server from starting" with scenarios {
     outcome = run_command("{tokens} {operator_tokens} {arguments} --staleness 1")
     expect outcome.exit_code == 2
     expect not outcome.stderr.contains(token(""))
+  })
+}
+
+test "a token of under 16 bytes stops the server from starting" with scenarios {
+  scenarios.run(main, autostart: false, settings: [worker_tokens, operator_tokens], () => {
+    setting = each("WORKER_TOKENS", "OPERATOR_TOKENS")
+    tokens = each(
+      "ann:4821",
+      "ann:",
+      "a:0123456789abcde",
+      "a:0123456789abcdef,b:0123456789abcde",
+      "0123456789abcdef0123:a",  // The name and the token are the wrong way around.
+    )
+    outcome = run_command("{setting}={tokens} {arguments} --staleness 1")
+    expect outcome.exit_code == 2
+    expect outcome.stdout == ""
+    expect outcome.stderr.contains(setting) and outcome.stderr.contains("16 bytes")
+    for half in ["ann", "4821", "0123456789abcde"] { expect not outcome.stderr.contains(half) }
   })
 }
 
