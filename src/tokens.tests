@@ -1,0 +1,78 @@
+// Starts the real main with drawn tokens, in each form that their settings may take.
+import json
+import shlex
+import server/scenarios { start_command }
+import ./clients { arguments, send }
+import ./main
+
+// Some of these mean something in a setting, and some take several bytes.
+table Filler | text: Str {
+  letter     | "x"
+  colon      | ":"
+  space      | " "
+  comma      | ","
+  quote      | "\""
+  backslash  | "\\"
+  accent     | "é"
+  emoji      | "😀"
+}
+
+type Shortfall = Int where -3 <= it <= 14
+
+data DrawnToken { filler: Filler, shortfall: Shortfall }
+
+// It has 16 bytes less the shortfall, and begins with `mark` so that no two are the same.
+fn DrawnToken.text(self, mark: Char) -> Text {
+  inner_size = 14 - @shortfall
+  filling = @filler.text.repeat(inner_size / @filler.text.size)
+  "{mark}{filling}{"y".repeat(inner_size - filling.size)}~"
+}
+
+type Form = pairs | json | spaced_json | escaped_json
+type DrawnTokens = List<DrawnToken> where it.size <= 3
+
+data Role { form: Form, tokens: DrawnTokens }
+
+fn Role.texts(self, marks: Str) -> List<Text> {
+  List.filled_by(@tokens.size, i => @tokens[i].text(Char(marks[i])))
+}
+
+// Every token belongs to this name, which is long enough to be a token in the wrong place.
+const name = "may-be-the-real-secret"
+
+fn setting_value(form: Form, tokens: [Text]) -> Text {
+  needs_json = tokens.is_empty() or tokens.any(token => token.has(',') or token.has('"'))
+  members = tokens.map(token => "{json.quote(token)}:\"{name}\"")
+  match form {
+    :pairs if not needs_json => tokens.map(token => "{name}:{token}").join(",")
+    :pairs | :json => "\{{members.join(",")}}"
+    :spaced_json => " \{ {members.join(" , ")} } "
+    :escaped_json => "\{{members.join(",").replace("~", `\u007e`)}}"
+  }
+}
+
+test "the server starts exactly when every token has 16 bytes" (workers: Role, operators: Role)
+    with scenarios {
+  scenarios.run(main.main, autostart: false, () => {
+    (of_workers, of_operators) = (workers.texts("ABC"), operators.texts("DEF"))
+    server = start_command(
+      "WORKER_TOKENS={shlex.quote(setting_value(workers.form, of_workers))} "
+        + "OPERATOR_TOKENS={shlex.quote(setting_value(operators.form, of_operators))} "
+        + "{arguments} --staleness 0"
+    )
+    exit_code = server.wait_for_exit(1s)
+    if (of_workers + of_operators).all(token => token.size >= 16) {
+      expect exit_code is none
+      for token in of_workers { expect send(token, "JOIN {token}\n") == "OK 0 2\n" }
+      for token in of_operators { expect send(token, "OPERATOR {token}\n") == "OK\n" }
+    } else {
+      expect exit_code == 2
+      expect server.stdout() == ""
+      at_fault = if of_workers.any(token => token.size < 16) { "WORKER" } else { "OPERATOR" }
+      expect server.stderr().contains("{at_fault}_TOKENS") and server.stderr().contains("16 bytes")
+      for secret in of_workers + of_operators + [name] {
+        expect not server.stderr().contains(secret)
+      }
+    }
+  })
+}
