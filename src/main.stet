@@ -11,14 +11,18 @@ import ./checkpoints
 import ./descent { LearningRate }
 import ./hub { Hub }
 import ./talk { Access }
+import ./tokens
 import ./training { Name, Staleness, Training, Version }
 import ./vectors { VectorSize }
 
 // The only way to the shared state is through a connection, which has to sign in first.
 claim never uses Hub except [talk.handle_connection]
 
+// No token is taken without a check of its size.
+claim never uses config.tokens_from_env except [tokens.read]
+
 // Holds a model's parameters while workers train it. WORKER_TOKENS and OPERATOR_TOKENS each list
-// NAME:TOKEN pairs, with commas between them.
+// NAME:TOKEN pairs, with commas between them. A token has at least 16 bytes.
 data Options is cli.Cli {
   listen: net.Address,  // where workers and operators connect
   parameters: VectorSize,  // how many parameters the model has
@@ -29,8 +33,8 @@ data Options is cli.Cli {
 }
 
 fn read_access() -> Access {
-  workers = config.tokens_from_env("WORKER_TOKENS")
-  operators = config.tokens_from_env("OPERATOR_TOKENS")
+  workers = tokens.read("WORKER_TOKENS")
+  operators = tokens.read("OPERATOR_TOKENS")
   if workers.overlaps(operators) {
     fail config.invalid("WORKER_TOKENS", "has an operator's token")
   }

@@ -79,13 +79,13 @@ test "a token may be a phrase" with scenarios {
   expect_tokens_work("correct horse battery staple", token("ann"))
 }
 
-// The settings take a token of up to 16,384 bytes, and a comma or a quote needs their JSON form.
-test "a token of any size and any characters signs in" with scenarios {
+// The settings take a token of 16 to 16,384 bytes, and a comma or a quote needs their JSON form.
+test "a token of any allowed size and any characters signs in" with scenarios {
   text = each(
-    "",
+    "x".repeat(14),
     "x".repeat(16_382),
-    "two  spaces",
-    "é€😀\u{a0}",
+    "two  spaces here",
+    "é€😀\u{a0}€",
     List.filled_by(95, i => "{Char(u8(32 + i))}").join("").replace(",", "").replace("\"", ""),
   )
   expect_tokens_work("w{text}w", "o{text}o")
@@ -650,10 +650,9 @@ test "a token of under 16 bytes stops the server from starting" with scenarios {
 test "a refusal to start never prints a token, wherever it was put" with scenarios {
   scenarios.run(main, autostart: false, () => {
     secret = token("a") + each("==", "/", "é", "x".repeat(64))
-    form = each("S", "S:a", "b:b,S:a", "a:S,S:a", "a:S,b:S", "a:S,", "a:b:S,:")
-    outcome = run_command(
-      "WORKER_TOKENS={form.replace("S", secret)} {operator_tokens} {arguments} --staleness 1"
-    )
+    form = each("S", "S:N", "b:Nb,S:N", "a:S,S:N", "a:S,b:S", "a:S,", "a:b:S,:")
+    value = form.replace("S", secret).replace("N", each("a", "long-enough-to-be-a-token"))
+    outcome = run_command("WORKER_TOKENS={value} {operator_tokens} {arguments} --staleness 1")
     expect outcome.exit_code == 2
     expect not (outcome.stdout + outcome.stderr).contains(token(""))
   })
