@@ -1,22 +1,7 @@
 # Notes
 
 ## Open questions about the spec
-- **Who is live before anyone has connected?** Every worker that the server is configured with is
-  live from each start, so the first to connect can't train on its own shard alone. A worker that
-  disconnects stays live until an operator removes it.
-- **Do a removed worker's gradients count?** Not for a clock that was still open when it was
-  removed, since the average is of what live workers pushed. Clocks that were already applied stay.
-- **Which version does a pull get?** The newest. Version v is the parameters after clocks 0 to v - 1
-  were applied, so a pull for clock c gets a version from c - s to c.
-- **Should a removal last?** It doesn't: a removed worker may JOIN again, and comes back at the
-  slowest clock, and a restart makes every worker live. To shut one out for good, restart without
-  its token. The alternative is to refuse it until an operator lets it back in.
-- **Should a step that overflows be refused?** It's applied, so one huge but finite gradient can
-  make a parameter infinite. Every pull and checkpoint then gets `overflow`, and what was trained
-  since the last checkpoint is lost. The alternative is to stop at the last finite version.
-- **Should a short token be refused?** One of under 16 bytes only gets a warning. Wrong tokens only
-  lead to `try_later` from a public address, and never for a token of 16 bytes or more, so on a
-  private network a short one can be guessed at full speed.
+None.
 
 ## Rules that must always hold
 1. No worker receives parameters while its clock is more than the slowest live worker's clock plus
@@ -27,8 +12,24 @@
 4. Removing a dead worker never lowers the slowest clock, and nor does a worker that comes back.
 5. A checkpoint that was confirmed survives a crash, and gives back exactly the parameters it took.
 6. Only a worker can push under its name, and only an operator can watch, remove or checkpoint.
+7. Connections that are left silent between requests never keep a configured worker or operator out
+   for more than about 5 seconds.
+8. Making way never closes the connection on which a worker or an operator signed in last, and never
+   loses the reply to a request that was carried out.
+9. The server never runs with a token of under 16 bytes, and never prints a token when it refuses to
+   start.
 
 ## Other rules
+- Every worker that the server is configured with is live from each start, so the first to connect
+  can't train on its own shard alone. One that disconnects stays live until an operator removes it.
+- A removed worker's gradients for open clocks are dropped. Clocks that were already applied stay.
+- A pull gets the newest version. Version v is the parameters after clocks 0 to v - 1 were applied,
+  so a pull for clock c gets a version from c - s to c.
+- A removed worker may JOIN again, and comes back at the slowest clock. A restart also makes it
+  live. To shut one out for good, restart without its token.
+- A step that overflows is applied, so one huge but finite gradient can make a parameter infinite.
+  Every pull and checkpoint then gets `overflow`. The version before it is seldom worth keeping, and
+  the way back is a checkpoint.
 - A checkpoint holds only the version. After a restart every configured worker is live at that
   clock, even one that had been removed, and gradients for open clocks have to be pushed again.
 - A checkpoint is only taken when an operator asks, and not at shutdown. None is ever deleted,
@@ -45,6 +46,11 @@
 - When it's full, a new connection takes the place of one that hasn't signed in or has been
   replaced, once that has been silent for about 5 seconds. A replaced one otherwise stays open, and
   its 24 hours of silence (below) may count from when it was replaced.
+- An operator's earlier connections make way too, but only between requests, and otherwise work as
+  the latest does. That holds even once the latest has closed. An operator is a name, so all of one
+  name's tokens count together.
+- The 5 seconds may count from when the later connection signed in. A worker's connection that's
+  replaced partway through a push keeps its place until that push ends.
 - When memory is short, a checkpoint waits for its turn, as a large pull or push does. One that
   can't get any for up to a minute ends with `try_later`. A transfer that stalls may then be ended
   within seconds.
@@ -53,7 +59,8 @@
 - It exits with 2 for a bad setting, and 1 for any other failure.
 - A worker's name has 1 to 64 letters, digits, `-`, `_` and `.`. No token may be both a worker's and
   an operator's, or two workers'.
-- A token may have spaces inside it, and up to 16,384 bytes.
+- A token has 16 to 16,384 bytes, and may have spaces inside it. The error for a short one names the
+  setting and the least length, and neither half of the pair.
 - A loss has to be a finite number, or the push is a `bad_request`.
 - A pull waits with no time limit. A signed-in connection is closed after 24 hours of silence
   between requests, or 60 seconds in the middle of one. Before it signs in, the limit is 60 seconds.
