@@ -336,6 +336,20 @@ test "signing in again doesn't change when an operator's earlier connection ends
   })
 }
 
+test "an operator's request that falls silent for a minute ends its connection" with scenarios {
+  with_server(() => {
+    if each(false, true) {
+      expect send("ann again", "OPERATOR {token("ann")}\n") == "OK\n"
+    }
+
+    expect send("ann", "STA") == ""
+    wait(57s)
+    expect not is_closed("ann")
+    wait(4s)
+    expect is_closed("ann")
+  })
+}
+
 test "a push that falls silent for a minute is dropped, and can be sent again" with scenarios {
   with_server(() => {
     for name in ["b", "c"] { expect push(name, 0, [0.0, 0.0]) == "OK 1\n" }

@@ -54,7 +54,8 @@ pub fn handle_connection(
   claim never uses hub.Hub except [workers.serve, operators.serve]
   claim never uses files except [operators.serve]
 
-  // From its sign-in on, that holds at each wait in which the listener may evict a connection.
+  // A worker's or an operator's latest connection keeps its place. The listener only evicts from a
+  // read, so these cover each one after the sign-in.
   claim before listener.Connection.read_line(reader, _) {
     not sign_in called or keeps_place_while_latest(reader)
   }
