@@ -18,20 +18,34 @@ None.
    loses the reply to a request that was carried out.
 9. The server never runs with a token of under 16 bytes, and never prints a token when it refuses to
    start.
+10. A time-out never takes a worker that was heard from within `--worker-timeout` or is holding
+    nobody back, and never leaves fewer live than `--min-workers`.
+11. A time-out never drops a gradient that got `OK`.
+12. A worker that meets the conditions for a time-out (README.md) times out within a second, even if
+    no further request arrives from anyone.
 
 ## Other rules
 - Every worker that the server is configured with is live from each start, so the first to connect
-  can't train on its own shard alone. One that disconnects stays live until an operator removes it.
+  can't train on its own shard alone. One that disconnects stays live until an operator removes it
+  or it times out.
 - A removed worker's gradients for open clocks are dropped. Clocks that were already applied stay.
 - A pull gets the newest version. Version v is the parameters after clocks 0 to v - 1 were applied,
   so a pull for clock c gets a version from c - s to c.
-- A removed worker may JOIN again, and comes back at the slowest clock. A restart also makes it
-  live. To shut one out for good, restart without its token.
+- A worker that was removed or timed out may JOIN again, on a new connection, and comes back at the
+  slowest clock. A restart also makes it live. To shut one out for good, restart without its token.
+- A refused REMOVE of a worker that timed out leaves it `timed_out`.
+- A JOIN only ends a silence once its whole line has arrived, since the token says whose it is. A
+  request that's cut short by the end of its connection counts until then.
+- Each pull's wait is timed by itself. One whose connection ends or is replaced is no longer held
+  back, and a pull that's sent again starts from nothing.
+- The log warns once for each clock at which only `--min-workers` prevents a time-out, even if that
+  ends and happens again, or is true of several workers.
 - A step that overflows is applied, so one huge but finite gradient can make a parameter infinite.
   Every pull and checkpoint then gets `overflow`. The version before it is seldom worth keeping, and
   the way back is a checkpoint.
 - A checkpoint holds only the version. After a restart every configured worker is live at that
-  clock, even one that had been removed, and gradients for open clocks have to be pushed again.
+  clock, even one that was removed or timed out, and gradients for open clocks have to be pushed
+  again.
 - A checkpoint is only taken when an operator asks, and not at shutdown. None is ever deleted,
   but a start removes the hidden file that's left if a crash interrupts one.
 - The folder of checkpoints is opened once. If it's moved while the server runs, later checkpoints
