@@ -70,3 +70,5 @@ pub fn receive_version(connection: Str) -> Text { read_version(connection, "", t
 pub fn remove(name: Str) -> Text { send("ann", "REMOVE {name}\n") }
 
 pub fn status() -> Text { send("ann", "STATUS\n") }
+
+pub fn health() -> Text { send("ann", "HEALTH\n") }

@@ -4,24 +4,28 @@ must only panic explicitly
 import tasks
 import server/waiters { Waiters }
 import ./descent { Gradient }
+import ./presence { Event, Presence }
 import ./refusal { Refusal }
 import ./training { AppliedClock, Name, Removal, Training, Version }
 
 pub shared port Hub = State {
   join,
   is_latest,
+  note,
   answer_waiter,
   pull,
   push,
   begin_visit,
   is_latest_visit,
   status,
+  health,
   remove,
   version,
 }
 
 pub type State {
   training: Training,
+  presences: Map<Name, Presence>,  // one for each configured worker, live or not
   latest_sessions: Map<Name, Session> = Map(),
   session_count: Int = 0,
   visit_counts: Map<Text, Int> = Map(),  // how many times each operator has signed in
@@ -56,10 +60,13 @@ pub type State {
       and @training.staleness == old @training.staleness
   }
 
-pub fn State.new(take training: Training) -> State {
+// Every configured worker is live in `training`, and is silent from now until it joins.
+pub fn State.new(take training: Training, now: MonotonicTime) -> State {
   claim identical(result.training, training)
 
-  State { training }
+  unheard = Presence { activity: :silent(now), is_connected: false }
+  presences = Map.of(training.workers, worker => (worker.name, unheard))
+  State { training, presences }
 }
 
 // ## Terms for the claims
@@ -120,10 +127,18 @@ fn State.join(edit self, name: Name) -> Welcome {
   @wake(name)  // The session that this one replaces may be waiting.
   session.replacement().wake_all()
   @latest_sessions[name] = session
+  @presences[name] = Presence { activity: :requesting, is_connected: true }
   Welcome { session, clock: @training.join(name), size: @training.version.parameters.size }
 }
 
 fn State.is_latest(self, session: Session) -> Bool { @latest_sessions.get(session.name) == session }
+
+// What happens on a connection that has been replaced doesn't count.
+fn State.note(edit self, session: Session, event: Event, now: MonotonicTime) {
+  if @is_latest(session) and edit @presences.get(session.name) is some(presence) {
+    presence.note(event, now)
+  }
+}
 
 fn State.check_session(self, session: Session) {
   if not @is_latest(session) { fail Refusal.replaced }
@@ -235,6 +250,35 @@ fn State.status(self) -> Status {
       loss: worker.loss,
     }),
   }
+}
+
+pub data Health { version: Int, workers: List<(Name, WorkerHealth)> }
+pub type WorkerHealth = live(link: Link, clock: Int, silence: Duration) | removed
+pub type Link = waiting | connected | disconnected
+
+fn State.health(self, now: MonotonicTime) -> Health {
+  clocks = Map.of(@training.workers, worker => (worker.name, worker.clock))
+  var workers = List<(Name, WorkerHealth)>()
+  for name, presence in @presences {
+    workers.push(
+      (
+        name,
+        match clocks.get(name) {
+          some(clock) => :live(@link(presence, clock), clock, presence.silence(now))
+          none => :removed
+        },
+      )
+    )
+  }
+
+  workers.sort_by(((name, _)) => name[..])
+  Health { version: @training.version.number, workers }
+}
+
+fn State.link(self, presence: Presence, clock: Int) -> Link {
+  is_pulling = presence.activity is :pulling(asked, _) and asked == clock
+  if is_pulling and @training.is_too_far_ahead(clock) { return :waiting }
+  if presence.is_connected { :connected } else { :disconnected }
 }
 
 fn State.remove(edit self, name: Name) -> Removal fails Refusal {

@@ -136,7 +136,8 @@ pub fn run(listener_options: listener.Options) {
     logging.warn("unfinished checkpoints weren't removed", [("reason", "{e}")])
   }
 
-  with Hub = hub.State.new(start_training(options, first_version(options, folder), worker_names)) {
+  training = start_training(options, first_version(options, folder), worker_names)
+  with Hub = hub.State.new(training, Clock.monotonic()) {
     has_listened = listener.serve(
       options.listen.host,
       options.listen.port,

@@ -44,7 +44,8 @@ test "only a worker's token signs in a worker, and it can't do an operator's wor
   with_server(() => {
     expect_last_reply("x", "PULL 0 f32\n", "ERR bad_request\n")
     expect_last_reply("y", "JOIN {token("ann")}\nPULL 0 f32\n", "ERR denied\n")
-    expect_last_reply("a", each("STATUS\n", "REMOVE b\n", "CHECKPOINT\n"), "ERR bad_request\n")
+    request = each("STATUS\n", "HEALTH\n", "REMOVE b\n", "CHECKPOINT\n")
+    expect_last_reply("a", request, "ERR bad_request\n")
   })
 }
 

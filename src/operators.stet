@@ -3,7 +3,7 @@ import io
 import logging
 import server/listener
 import ./checkpoints
-import ./hub { Hub, Status, Visit }
+import ./hub { Health, Hub, Status, Visit }
 import ./progress
 import ./protocol
 import ./refusal { Refusal }
@@ -14,6 +14,7 @@ spec fn answers_request(reply: [u8]) -> Bool {
   reply.starts_with("ERR ")
     or last protocol.parse_operator_request(_) returned some(request) and match request {
       :status => last status_reply(_) returned text and reply == text.bytes
+      :health => last health_reply(_) returned text and reply == text.bytes
       :remove(worker) => last Hub.remove(removed) returned _ and removed == worker
       :checkpoint => last take_checkpoint(_, _, _) returned text and reply == text.bytes
     }
@@ -25,6 +26,7 @@ pub fn serve(edit connection: listener.Connection, operator: Str, folder: io.Fol
     Hub.begin_visit,
     Hub.is_latest_visit,
     Hub.status,
+    Hub.health,
     Hub.remove,
     Hub.version,
   ]
@@ -49,6 +51,7 @@ pub fn serve(edit connection: listener.Connection, operator: Str, folder: io.Fol
     request = protocol.parse_operator_request(line) else return connection.send("ERR bad_request\n")
     reply = match request {
       :status => status_reply(Hub.status())
+      :health => health_reply(Hub.health(Clock.monotonic()))
       :remove(worker) => remove(worker, operator)
       :checkpoint => take_checkpoint(edit connection, folder, operator)
     } catch Refusal(reason) {
@@ -117,6 +120,18 @@ fn status_reply(status: Status) -> Text {
   for worker in status.workers {
     loss = worker.loss.map(loss => "{loss}") else "-"
     reply.add("{worker.name} {worker.clock} {loss}\n")
+  }
+
+  reply
+}
+
+fn health_reply(health: Health) -> Text {
+  var reply = "OK {health.version} {health.workers.size}\n"
+  for (name, worker) in health.workers {
+    reply.add(match worker {
+      :live(link, clock, silence) => "{name} {link.name} {clock} {silence.seconds()}\n"
+      :removed => "{name} removed - -\n"
+    })
   }
 
   reply

@@ -16,7 +16,7 @@ pub type WorkerRequest = pull(clock: Int, format: Format) | push(Push)
 
 // The line is followed by `byte_count` bytes, which are the gradient.
 pub data Push { clock: Int, loss: F64, format: Format, byte_count: Int }
-pub type OperatorRequest = status | remove(worker: Name) | checkpoint
+pub type OperatorRequest = status | health | remove(worker: Name) | checkpoint
 
 // A token may have spaces in it, so it's the rest of the line.
 pub fn parse_greeting(line: [u8]) -> Greeting? {
@@ -44,6 +44,7 @@ pub fn parse_worker_request(line: [u8]) -> WorkerRequest? {
 pub fn parse_operator_request(line: [u8]) -> OperatorRequest? {
   match (try line.utf8()).words().list() {
     ["STATUS"] => :status
+    ["HEALTH"] => :health
     ["REMOVE", worker] => :remove(try Name.of(worker))
     ["CHECKPOINT"] => :checkpoint
     else => none

@@ -5,11 +5,17 @@ import server/listener
 import server/waiters
 import ./descent { Gradient }
 import ./hub { Hub, Session, Welcome }
+import ./presence { Event }
 import ./progress
 import ./protocol { Push }
 import ./refusal { Refusal }
 import ./training { Name }
 import ./vectors { Format }
+
+// However a connection ends, the hub hears of it.
+unique type Attendance { session: Session } cleanup note(session, :connection_ended)
+
+fn note(session: Session, event: Event) { Hub.note(session, event, Clock.monotonic()) }
 
 pub fn serve(edit connection: listener.Connection, name: Name) {
   // Each pull and push is the request that was just parsed, and is made as this worker.
@@ -40,13 +46,22 @@ pub fn serve(edit connection: listener.Connection, name: Name) {
   claim before send_welcome(_, sent) { last Hub.join returned welcome and sent == welcome }
 
   // A worker can do none of an operator's work.
-  claim never uses Hub except [Hub.join, Hub.is_latest, Hub.answer_waiter, Hub.pull, Hub.push]
+  claim never uses Hub except [
+    Hub.join,
+    Hub.is_latest,
+    Hub.note,
+    Hub.answer_waiter,
+    Hub.pull,
+    Hub.push,
+  ]
   claim never uses files
 
   welcome = Hub.join(name)
+  _attendance = Attendance { session: welcome.session }
   logging.info("worker joined", [("worker", "{name}"), ("clock", "{welcome.clock}")])
   send_welcome(edit connection, welcome)
   loop {
+    note(welcome.session, :reply_sent)
     connection.mark_idle()  // A shutdown doesn't wait for a connection that is between requests.
     line = read_request_line(edit connection, welcome.session)
     request = protocol.parse_worker_request(line) else return refuse(edit connection, "bad_request")
@@ -90,7 +105,7 @@ fn read_request_line(edit connection: listener.Connection, session: Session) -> 
     connection.idle_timeout,
     () => not Hub.is_latest(session),
   ) {
-    :input => {}
+    :input => note(session, :request_began)
     :condition_met => connection.evict_when_full = :any_idle
     :timed_out => fail listener.EndReason.idle
   }
@@ -120,6 +135,7 @@ fn pull(
 
   claim if succeeds { listener.Connection.send.calls.size == 2 }
 
+  note(session, :pull_began(clock))
   wait_until_within_bound(edit connection, session, clock)
 
   // Memory may have to be waited for too, so that comes after earlier replies and before the grant.
