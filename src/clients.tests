@@ -67,6 +67,8 @@ pub fn push(
 // Returns what has already been sent, so a wake that comes late is missed.
 pub fn receive_version(connection: Str) -> Text { read_version(connection, "", timeout: 10ms) }
 
+pub fn alive(connection: Str) -> Text { send(connection, "ALIVE\n") }
+
 pub fn remove(name: Str) -> Text { send("ann", "REMOVE {name}\n") }
 
 pub fn status() -> Text { send("ann", "STATUS\n") }

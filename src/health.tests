@@ -2,7 +2,7 @@
 // and one that gets no reply takes a second.
 import server/scenarios { close, start, wait, write_bytes }
 import ./clients {
-  arguments, health, join, pull, push, push_request, remove, send, token, with_server,
+  alive, arguments, health, join, pull, push, push_request, remove, send, token, with_server,
 }
 
 fn health_of(name: Str) -> Text {
@@ -39,6 +39,7 @@ test "silence counts from the end of any request, and is rounded down" with scen
   with_server(() => {
     wait(10s)
     (request, reply) = each(
+      (concat(["ALIVE\n"]), "OK\n"),
       (concat(["PULL 0 f32\n"]), "OK 0 8\n"),
       (concat(["PULL 7 f32\n"]), "ERR wrong_clock\n"),
       (push_request(7, [1.0, 1.0]), "ERR wrong_clock\n"),
@@ -106,7 +107,7 @@ test "nothing on a replaced connection counts" with scenarios {
     expect join("a again", "a") == "OK 0 2\n"
     wait(3s)
     expect send("a", "LL 0 f32\n") == "ERR replaced\n"
-    expect pull("a", 0) == "ERR replaced\n"
+    expect alive("a") == "ERR replaced\n"
     close("a")
     wait(1s)
     expect health_of("a") == "a connected 0 4"

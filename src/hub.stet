@@ -12,6 +12,7 @@ pub shared port Hub = State {
   join,
   is_latest,
   note,
+  check_live,
   answer_waiter,
   pull,
   push,
@@ -142,6 +143,15 @@ fn State.note(edit self, session: Session, event: Event, now: MonotonicTime) {
 
 fn State.check_session(self, session: Session) {
   if not @is_latest(session) { fail Refusal.replaced }
+}
+
+fn State.check_live(self, session: Session) fails Refusal {
+  claim succeeds
+    == (@latest_sessions.get(session.name) == some(session)
+      and any worker in @training.workers { worker.name == session.name })
+
+  @check_session(session)
+  _ = @training.locate(session.name)
 }
 
 // A pull waits for as long as it would be refused for being too far ahead, and for nothing else.

@@ -132,7 +132,7 @@ test "no token is sent back, logged or saved" with scenarios {
 
 test "a line that isn't a request ends the connection" with scenarios {
   with_server(() => {
-    expect_last_reply("ann", "HELLO\nSTATUS\n", "ERR bad_request\n")
+    expect_last_reply("ann", "{each("HELLO", "ALIVE")}\nSTATUS\n", "ERR bad_request\n")
     expect_last_reply("x", "{"x".repeat(each(2_000, 20_000))}\n", "ERR bad_request\n")
   })
 }

@@ -15,6 +15,7 @@ pub type Request =
   | join(Client)
   | pull(Client, clock: Int)
   | push(Client, clock: Int, value: Int)  // The value is also the loss.
+  | alive(Client)
   | status
   | remove(Who)
   | checkpoint
@@ -65,6 +66,7 @@ pub fn ServerModel.answer(edit self, request: Request) -> Text {
       @losses[client.who] = value
       "OK {clock + 1}\n"
     }
+    :alive(client) => @absence(client).map(reason => "ERR {reason}\n") else "OK\n"
     :status => {
       lines = @training.clocks.map((who, clock) => {
         "{who.name} {clock} {@losses.get(who).map(loss => "{loss}") else "-"}\n"
@@ -82,9 +84,13 @@ pub fn ServerModel.answer(edit self, request: Request) -> Text {
   }
 }
 
-fn ServerModel.refusal(self, client: Client, clock: Int) -> Text? {
+fn ServerModel.absence(self, client: Client) -> Text? {
   if @latest.get(client.who) != client.number { return "replaced" }
-  if not @training.clocks.has(client.who) { return "not_live" }
+  if @training.clocks.has(client.who) { none } else { "not_live" }
+}
+
+fn ServerModel.refusal(self, client: Client, clock: Int) -> Text? {
+  if @absence(client) is some(reason) { return reason }
   if @training.clocks[client.who] != clock { return "wrong_clock" }
   if @training.allows(client.who, clock) { none } else { "too_far_ahead" }
 }
@@ -102,6 +108,7 @@ pub fn perform(request: Request, timeout: Duration) -> Text {
     :join(client) => concat(["JOIN {token(client.who.name)}\n"])
     :pull(_, clock) => concat(["PULL {clock} f32\n"])
     :push(_, clock, value) => push_request(clock, [F32(value), F32(-value)], loss: F64(value))
+    :alive(_) => concat(["ALIVE\n"])
     :status => concat(["STATUS\n"])
     :remove(who) => concat(["REMOVE {who.name}\n"])
     :checkpoint => concat(["CHECKPOINT\n"])
@@ -113,7 +120,7 @@ pub fn receive(request: Request) -> Text { exchange(request, 10ms, []) }
 
 fn exchange(request: Request, timeout: Duration, bytes: [u8]) -> Text {
   connection = match request {
-    :join(client) | :pull(client, _) | :push(client, _, _) => client.connection()
+    :join(client) | :pull(client, _) | :push(client, _, _) | :alive(client) => client.connection()
     :status | :remove(_) | :checkpoint => Text("ann")
   }
 
@@ -127,7 +134,7 @@ fn exchange(request: Request, timeout: Duration, bytes: [u8]) -> Text {
       file = read_file_bytes("saved/version-{version}.checkpoint") else panic("it wasn't saved")
       "{floats_in(file[16..])}{rest.utf8_lossy()}"
     }
-    :join(_) | :push(_, _, _) | :remove(_) => rest.utf8_lossy()
+    :join(_) | :push(_, _, _) | :alive(_) | :remove(_) => rest.utf8_lossy()
   }
 }
 

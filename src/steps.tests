@@ -15,6 +15,7 @@ type Step =
   | join_again(Who)    // Its old connection stays open.
   | reconnect(Who)     // Its old connection is closed first.
   | old_connection_acts(Who)
+  | alive(Who)
   | remove(Who)
   | checkpoint
   | power_loss
@@ -94,7 +95,9 @@ fn Comparison.take_step(edit self, step: Step) {
       if not @replaced.has(who) { @take_step(:join_again(who)) }
       @ask(:push(@replaced[who], @clock(who), 100))
       @ask(:pull(@replaced[who], @clock(who)))
+      @ask(:alive(@replaced[who]))
     }
+    :alive(who) => if not @waiting.has(@client(who)) { @ask(:alive(@client(who))) }
     :remove(who) => @ask(:remove(who))
     :checkpoint => {
       @ask(:checkpoint)

@@ -158,6 +158,9 @@ pub fn Training.join(edit self, name: Name) -> Int {
   @version.number
 }
 
+// Returns a live worker's position.
+pub fn Training.locate(self, name: Str) -> Size { @find(name) else fail Refusal.not_live }
+
 // Returns the worker's position, if it may pull and push for this clock now.
 fn Training.admit(self, name: Str, clock: Int) -> Size {
   claim succeeds == (@has_worker_at(name, clock) and @is_within_bound(clock))
@@ -166,7 +169,7 @@ fn Training.admit(self, name: Str, clock: Int) -> Size {
     result < @workers.size and @workers[result].name == name and @workers[result].clock == clock
   }
 
-  index = @find(name) else fail Refusal.not_live
+  index = @locate(name)
   if clock != @workers[index].clock { fail Refusal.wrong_clock }
   if @is_too_far_ahead(clock) { fail Refusal.too_far_ahead }
   index

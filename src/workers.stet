@@ -18,7 +18,7 @@ unique type Attendance { session: Session } cleanup note(session, :connection_en
 fn note(session: Session, event: Event) { Hub.note(session, event, Clock.monotonic()) }
 
 pub fn serve(edit connection: listener.Connection, name: Name) {
-  // Each pull and push is the request that was just parsed, and is made as this worker.
+  // Each pull, push and ALIVE is the request that was just parsed, and is made as this worker.
   claim before pull(_, session, clock, format, _) {
     last Hub.join(joined) returned welcome
       and joined == name
@@ -36,13 +36,19 @@ pub fn serve(edit connection: listener.Connection, name: Name) {
       and identical(header, asked)
   }
 
+  claim before alive(_, session) {
+    last Hub.join returned welcome
+      and session == welcome.session
+      and last protocol.parse_worker_request(_) returned some(:alive)
+  }
+
   // It joins once, so a connection that was replaced can't take its place back.
   claim Hub.join.calls.size <= 1
   claim never uses Hub.pull except [pull]
   claim never uses Hub.push except [push]
 
   // Nothing else can reply, so an "OK" always comes from a request that succeeded.
-  claim never uses listener.Connection.send except [send_welcome, pull, push, refuse]
+  claim never uses listener.Connection.send except [send_welcome, pull, push, alive, refuse]
   claim before send_welcome(_, sent) { last Hub.join returned welcome and sent == welcome }
 
   // A worker can do none of an operator's work.
@@ -50,6 +56,7 @@ pub fn serve(edit connection: listener.Connection, name: Name) {
     Hub.join,
     Hub.is_latest,
     Hub.note,
+    Hub.check_live,
     Hub.answer_waiter,
     Hub.pull,
     Hub.push,
@@ -76,6 +83,7 @@ pub fn serve(edit connection: listener.Connection, name: Name) {
 
         push(edit connection, welcome.session, header)
       }
+      :alive => alive(edit connection, welcome.session)
     } catch Refusal(reason) {
       logging.warn("request refused", [("worker", "{name}"), ("reason", "{reason.name}")])
       refuse(edit connection, reason.name)
@@ -192,4 +200,12 @@ fn push(edit connection: listener.Connection, session: Session, header: Push) {
   applied = Hub.push(session, gradient)
   progress.log_push(session.name, header.clock, header.loss, applied)
   connection.send("OK {header.clock + 1}\n")
+}
+
+// Any request ends a silence, so there's nothing more for this one to do.
+fn alive(edit connection: listener.Connection, session: Session) {
+  claim before listener.Connection.send(_, _) { Hub.check_live(session) returned _ }
+
+  Hub.check_live(session)
+  connection.send("OK\n")
 }
