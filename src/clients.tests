@@ -1,5 +1,5 @@
 // Starts the real main on a simulated network and clock, and makes requests as its clients would.
-import server/scenarios { write_bytes }
+import server/scenarios { close, start, write_bytes }
 import ./main
 import ./vectors { Format }
 
@@ -13,15 +13,21 @@ pub const arguments =
 
 // Starts a server whose workers are a, b and c, and signs everyone in on connections of their
 // names.
-pub fn with_server(staleness: Int = 1, scenario: fn()) {
-  staleness_option = "--staleness={staleness}"
-  settings: List<Str> =
-    [worker_tokens, operator_tokens, staleness_option] + arguments.words().list()
+pub fn with_server(staleness: Int = 1, options: Str = "", scenario: fn()) {
+  command = "{worker_tokens} {operator_tokens} {arguments} --staleness={staleness} {options}"
+  settings: List<Str> = command.words().list()
   scenarios.run(main.main, settings: settings, () => {
     expect send("ann", "OPERATOR {token("ann")}\n") == "OK\n"
     for name in ["a", "b", "c"] { expect join(name, name) == "OK 0 2\n" }
     scenario()
   })
+}
+
+// Starts the server again with these options, and only signs in the operator.
+pub fn restart_with(options: Str) {
+  start("{arguments} {options}".words().map(word => Text(word)))
+  for connection in ["ann", "a", "b", "c"] { close(connection) }
+  expect send("ann", "OPERATOR {token("ann")}\n") == "OK\n"
 }
 
 // Sends on the named connection, which stays open, and returns what arrives within a second.

@@ -1,25 +1,19 @@
 // What HEALTH says of each worker, and so what counts as silence. A request takes 0.1 seconds here,
 // and one that gets no reply takes a second.
-import server/scenarios { close, start, wait, write_bytes }
+import server/scenarios { close, wait, write_bytes }
 import ./clients {
-  alive, arguments, health, join, pull, push, push_request, remove, send, token, with_server,
+  alive, health, join, pull, push, push_request, remove, restart_with, send, token, with_server,
 }
 
 fn health_of(name: Str) -> Text {
   health().lines().first_where(line => line.starts_with("{name} ")) else panic("it isn't listed")
 }
 
-fn restart(settings: Str) {
-  start("{arguments} --staleness 0 {settings}".words().map(word => Text(word)))
-  close("ann")
-  expect send("ann", "OPERATOR {token("ann")}\n") == "OK\n"
-}
-
 test "HEALTH has every configured worker, in byte order, silent since the start" with scenarios {
   with_server(() => {
     wait(10s)
     pairs = ["b", "a9", "_", "a10", "B"].map(name => "{name}:{token(name)}")
-    restart("WORKER_TOKENS={pairs.join(",")}")
+    restart_with("--staleness 0 WORKER_TOKENS={pairs.join(",")}")
     wait(2s)
     expect remove("_") == "OK\n"
     expect remove("B") == "OK\n"
@@ -90,7 +84,7 @@ test "a request that begins behind another one counts at once" with scenarios {
 
 test "a worker isn't silent, or waiting, while its parameters are being sent" with scenarios {
   with_server(() => {
-    restart("--parameters 100000")
+    restart_with("--staleness 0 --parameters 100000")
     expect join("large", "a") == "OK 0 100000\n"
     expect write_bytes("large", "PULL 0 f32\n", 0s).bytes().is_empty()
     wait(10s)

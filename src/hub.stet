@@ -6,6 +6,7 @@ import server/waiters { Waiters }
 import ./descent { Gradient }
 import ./presence { Event, Presence }
 import ./refusal { Refusal }
+import ./timeouts { Overdue, Policy }
 import ./training { AppliedClock, Name, Removal, Training, Version }
 
 pub shared port Hub = State {
@@ -22,6 +23,7 @@ pub shared port Hub = State {
   health,
   remove,
   version,
+  time_out_next,
 }
 
 pub type State {
@@ -263,7 +265,7 @@ fn State.status(self) -> Status {
 }
 
 pub data Health { version: Int, workers: List<(Name, WorkerHealth)> }
-pub type WorkerHealth = live(link: Link, clock: Int, silence: Duration) | removed
+pub type WorkerHealth = live(link: Link, clock: Int, silence: Duration) | timed_out | removed
 pub type Link = waiting | connected | disconnected
 
 fn State.health(self, now: MonotonicTime) -> Health {
@@ -275,7 +277,7 @@ fn State.health(self, now: MonotonicTime) -> Health {
         name,
         match clocks.get(name) {
           some(clock) => :live(@link(presence, clock), clock, presence.silence(now))
-          none => :removed
+          none => if @training.timed_out.has(name) { :timed_out } else { :removed }
         },
       )
     )
@@ -286,7 +288,7 @@ fn State.health(self, now: MonotonicTime) -> Health {
 }
 
 fn State.link(self, presence: Presence, clock: Int) -> Link {
-  is_pulling = presence.activity is :pulling(asked, _) and asked == clock
+  is_pulling = presence.pulling_since(clock) is not none
   if is_pulling and @training.is_too_far_ahead(clock) { return :waiting }
   if presence.is_connected { :connected } else { :disconnected }
 }
@@ -307,4 +309,20 @@ fn State.version(self) -> Version {
   claim identical(result, @training.version)
 
   @training.version
+}
+
+// ## Time-outs
+
+pub type Verdict =
+  | nobody_overdue
+  | kept(Overdue)  // Only the minimum prevents its time-out.
+  | timed_out(Overdue, applied: List<AppliedClock>)
+
+// Times out at most one worker, since that may change who else is due.
+fn State.time_out_next(edit self, policy: Policy, now: MonotonicTime) -> Verdict {
+  overdue = timeouts.first_overdue(@training, @presences, policy, now) else return :nobody_overdue
+  if @training.workers.size <= policy.min_workers { return :kept(overdue) }
+  removal = @training.time_out(overdue.name) catch _ { panic("an overdue worker is live") }
+  if not removal.applied.is_empty() { @wake_workers_within_bound() }
+  :timed_out(overdue, removal.applied)
 }

@@ -11,15 +11,20 @@ import ./checkpoints
 import ./descent { LearningRate }
 import ./hub { Hub }
 import ./talk { Access }
+import ./timeouts { Policy }
 import ./tokens
 import ./training { Name, Staleness, Training, Version }
 import ./vectors { VectorSize }
+import ./watchdog
 
-// The only way to the shared state is through a connection, which has to sign in first.
-claim never uses Hub except [talk.handle_connection]
+// Apart from time-outs, the only way to the shared state is through a connection, which has to sign
+// in first.
+claim never uses Hub except [talk.handle_connection, watchdog.run]
 
 // No token is taken without a check of its size.
 claim never uses config.tokens_from_env except [tokens.read]
+
+type TimeoutSeconds = Int where 1 <= it <= 86_400
 
 // Holds a model's parameters while workers train it. WORKER_TOKENS and OPERATOR_TOKENS each list
 // NAME:TOKEN pairs, with commas between them. A token has at least 16 bytes.
@@ -30,6 +35,8 @@ data Options is cli.Cli {
   learning_rate: LearningRate,  // what each clock's mean gradient is multiplied by
   checkpoints: cli.File,  // the folder to save checkpoints in, and to resume from
   initial: cli.File?,  // 32-bit floats to start from, in place of zeros, if there's no checkpoint
+  worker_timeout: TimeoutSeconds?,  // seconds that a silent worker may hold the others back
+  min_workers: Int?,  // the fewest live workers that a time-out leaves, by default half of them
 }
 
 fn read_access() -> Access {
@@ -40,6 +47,24 @@ fn read_access() -> Access {
   }
 
   Access { workers, operators }
+}
+
+// Returns none if nobody is to time out.
+fn read_policy(options: Options, worker_count: Size) -> Policy? {
+  seconds = options.worker_timeout else {
+    if options.min_workers is none { return none }
+    fail config.invalid("--min-workers", "needs --worker-timeout")
+  }
+
+  min_workers = options.min_workers else worker_count.ceil_div(2)
+  if not (1 <= min_workers <= worker_count) {
+    fail config.invalid(
+      "--min-workers",
+      "has to be from 1 to {worker_count}, the number of workers",
+    )
+  }
+
+  Policy { timeout: Duration.from_seconds(seconds), min_workers }
 }
 
 // This is settled at the start. If pushes were refused once memory ran short, the fast workers'
@@ -123,6 +148,7 @@ pub fn run(listener_options: listener.Options) {
   options = cli.read<Options>("parameter-server")
   access = read_access()
   worker_names = access.workers.names()
+  policy = read_policy(options, worker_names.size)
   check_memory(options, worker_names.size)
   check_connections(access, listener_options.effective_max_connections())
 
@@ -145,6 +171,7 @@ pub fn run(listener_options: listener.Options) {
       port => Console.line("listening on {options.listen.line_with_port(port)}"),
       connection => talk.handle_connection(edit connection, access, folder),
       talk.send_goodbye,
+      background: () => if policy is some(chosen) { watchdog.run(chosen) },
     )
     if not has_listened { tasks.quit(1) }
   }

@@ -623,6 +623,12 @@ test "bad options stop the server from starting" with scenarios {
       ("--learning-rate 0", "has to be above 0"),
       ("--parameters 0", "--parameters"),
       ("--staleness=-1", "--staleness"),
+      ("--worker-timeout 0", "--worker-timeout"),
+      ("--worker-timeout 86401", "--worker-timeout"),
+      ("--worker-timeout 1.5", "--worker-timeout"),
+      ("--worker-timeout 2 --min-workers 0", "from 1 to 3"),
+      ("--worker-timeout 2 --min-workers 4", "from 1 to 3"),
+      ("--min-workers 2", "needs --worker-timeout"),
     )
     expect_exit("{arguments} --staleness 1 {option}", 2, message)
   })

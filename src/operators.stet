@@ -130,6 +130,7 @@ fn health_reply(health: Health) -> Text {
   for (name, worker) in health.workers {
     reply.add(match worker {
       :live(link, clock, silence) => "{name} {link.name} {clock} {silence.seconds()}\n"
+      :timed_out => "{name} timed_out - -\n"
       :removed => "{name} removed - -\n"
     })
   }

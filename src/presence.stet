@@ -27,3 +27,7 @@ pub fn Presence.note(edit self, event: Event, now: MonotonicTime) {
 pub fn Presence.silence(self, now: MonotonicTime) -> Duration {
   if @activity is :silent(since) { now - since } else { 0s }
 }
+
+pub fn Presence.pulling_since(self, clock: Int) -> MonotonicTime? {
+  if @activity is :pulling(asked, since) and asked == clock { since } else { none }
+}

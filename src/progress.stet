@@ -1,5 +1,6 @@
 // Records a training run's progress in the log.
 import logging
+import ./timeouts { Overdue }
 import ./training { AppliedClock, Removal }
 
 pub fn log_push(worker: Str, clock: Int, loss: F64, applied: [AppliedClock]) {
@@ -19,6 +20,15 @@ pub fn log_removal(worker: Str, operator: Str, removal: Removal) {
     ("operator", "{operator}"),
   ])
   log_applied(removal.applied)
+}
+
+pub fn log_time_out(worker: Overdue, applied: [AppliedClock]) {
+  logging.warn("worker timed out", [
+    ("worker", "{worker.name}"),
+    ("clock", "{worker.clock}"),
+    ("silence", "{worker.silence.seconds()}"),
+  ])
+  log_applied(applied)
 }
 
 fn log_applied(clocks: [AppliedClock]) {

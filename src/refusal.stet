@@ -1,6 +1,7 @@
 // Why a request was refused. The client gets "ERR" and the case's name, and training is unchanged.
 pub type Refusal =
   | not_live       // There's no live worker with that name.
+  | timed_out      // The worker isn't live because it timed out, so it should join again.
   | replaced       // The worker has since joined on another connection.
   | wrong_clock    // That isn't the worker's clock.
   | too_far_ahead  // The worker is more than s clocks ahead of the slowest one.

@@ -37,7 +37,8 @@ pub type Training {
   // A clock is applied as soon as every live worker has pushed for it, so this version's number is
   // also the slowest live worker's clock.
   pub readonly version: Version,
-  pub readonly workers: List<Worker> = [],  // The live ones.
+  pub readonly workers: List<Worker> = [],    // The live ones.
+  pub readonly timed_out: Set<Name> = Set(),  // Those that timed out and haven't joined since.
 }
   // No worker is listed twice.
   claim every i in 0..@workers.size {
@@ -154,12 +155,15 @@ pub fn Training.join(edit self, name: Name) -> Int {
   claim @follows_join(old self, name)
 
   if @find(name) is some(index) { return @workers[index].clock }
+  @timed_out.swap_remove(name)
   @workers.push(Worker { name, clock: @version.number })
   @version.number
 }
 
 // Returns a live worker's position.
-pub fn Training.locate(self, name: Str) -> Size { @find(name) else fail Refusal.not_live }
+pub fn Training.locate(self, name: Str) -> Size {
+  @find(name) else fail if @timed_out.has(name) { Refusal.timed_out } else { Refusal.not_live }
+}
 
 // Returns the worker's position, if it may pull and push for this clock now.
 fn Training.admit(self, name: Str, clock: Int) -> Size {
@@ -228,6 +232,13 @@ pub fn Training.remove(edit self, name: Str) -> Removal {
   worker = @workers.remove(index)
   applied = apply_complete_clocks(edit @version, edit @workers, @rate)
   Removal { clock: worker.clock, dropped_gradients: worker.pending.size, applied }
+}
+
+// Removes a worker, and remembers why.
+pub fn Training.time_out(edit self, name: Name) -> Removal {
+  removal = @remove(name)
+  @timed_out.add(name)
+  removal
 }
 
 // Applies, in order, each clock that all of the workers have pushed for.

@@ -1,0 +1,154 @@
+// Time-outs, through the real main. Unless a test says otherwise, s is 0, the rate is 1, the
+// time-out is 2 seconds and the minimum is 2. A request takes 0.1 seconds here.
+import server/scenarios { checkpoint, close, wait }
+import ./clients {
+  alive, health, join, push, push_request, read_version, receive_version, remove, restart_with,
+  send, status, with_server,
+}
+
+const usual = "--staleness 0 --learning-rate 1 --worker-timeout 2"
+
+// Returns the time at which the pull began.
+fn begin_waiting(connection: Str, clock: Int) -> MonotonicTime {
+  began = Clock.monotonic()
+  expect read_version(connection, "PULL {clock} f32\n", timeout: 10ms) == ""
+  began
+}
+
+// Workers a and b push for clock 0, and a waits for c.
+fn stall() -> MonotonicTime {
+  expect push("a", 0, [2.0, 4.0]) == "OK 1\n"
+  expect push("b", 0, [4.0, 8.0]) == "OK 1\n"
+  begin_waiting("a", 1)
+}
+
+fn wait_until(time: MonotonicTime) { wait(time - Clock.monotonic()) }
+
+// Worker a's pull is still waiting just before this time, and has its reply within a second.
+fn expect_version_at(time: MonotonicTime, version: Str) {
+  wait_until(time - 20ms)
+  expect receive_version("a") == ""
+  wait_until(time + 990ms)
+  expect receive_version("a") == version
+}
+
+// ## Timing out
+
+test "a silent worker times out with no further request, and can come back" with scenarios {
+  with_server(options: usual, () => {
+    began = stall()
+    since = checkpoint()
+    expect_version_at(began + 2s, "OK 1 8 [-3, -6]")
+    expect since.log_lines() == [
+      `warn: worker timed out worker="c" clock=0 silence=2`,
+      `info: clock applied clock=0 gradients=2 mean_loss=1 mean_gradient_norm=6.708203932499369`,
+    ]
+
+    expect push("c", 0, [100.0, 100.0]) == "ERR timed_out\n"
+    expect clients.pull("c", 0) == "ERR timed_out\n"
+    expect remove("c") == "ERR not_live\n"
+    expect alive("c") == "ERR timed_out\n"
+    expect status() == "OK 1 2\na 1 1\nb 1 1\n"
+
+    expect join("c again", "c") == "OK 1 2\n"
+    expect alive("c") == "ERR replaced\n"
+    expect push("a", 1, [3.0, 3.0]) == "OK 2\n"
+    expect push("b", 1, [6.0, 6.0]) == "OK 2\n"
+    expect push("c again", 1, [9.0, 9.0]) == "OK 2\n"
+    expect clients.pull("a", 2) == "OK 2 8 [-9, -12]"
+
+    expect remove("c") == "OK\n"
+    expect alive("c again") == "ERR not_live\n"
+  })
+}
+
+test "ALIVE keeps a worker's place" with scenarios {
+  with_server(options: usual, () => {
+    _ = stall()
+    for _ in 0..5 {
+      wait(1s)
+      expect alive("c") == "OK\n"
+    }
+
+    expect push("c", 0, [6.0, 12.0]) == "OK 1\n"
+    expect receive_version("a") == "OK 1 8 [-4, -8]"
+  })
+}
+
+test "ALIVE on a replaced connection doesn't, and is still told that it's replaced" with scenarios {
+  with_server(options: usual, () => {
+    expect join("c again", "c") == "OK 0 2\n"
+    began = stall()
+    for second in 0..3 {
+      wait_until(began + 1s * second + 800ms)
+      expect alive("c") == "ERR replaced\n"
+    }
+
+    expect receive_version("a") == "OK 1 8 [-3, -6]"
+    expect alive("c again") == "ERR timed_out\n"
+  })
+}
+
+test "a worker doesn't time out during a slow push" with scenarios {
+  with_server(options: usual, () => {
+    _ = stall()
+    request = push_request(0, [6.0, 12.0])
+    expect send("c", request[..request.size - 4]) == ""
+    wait(5s)
+    expect send("c", request[request.size - 4..]) == "OK 1\n"
+    expect receive_version("a") == "OK 1 8 [-4, -8]"
+  })
+}
+
+test "a run that was paused loses nobody, even as it goes on" with scenarios {
+  with_server(options: usual, () => {
+    wait(5.5s)
+    expect health() == "OK 0 3\na connected 0 5\nb connected 0 5\nc connected 0 5\n"
+    wait_until(stall() + 1s)
+    expect push("c", 0, [6.0, 12.0]) == "OK 1\n"
+    expect receive_version("a") == "OK 1 8 [-4, -8]"
+  })
+}
+
+test "only a worker at the slowest clock times out, and its gradients count" with scenarios {
+  with_server(options: "{usual} --staleness 1 --min-workers 1", () => {
+    expect push("c", 0, [6.0, 12.0]) == "OK 1\n"
+    close("c")
+    for clock in 0..2 { expect push("a", clock, [2.0, 4.0]) == "OK {clock + 1}\n" }
+    _ = begin_waiting("a", 2)
+    for _ in 0..3 {
+      wait(1s)
+      expect alive("b") == "OK\n"
+    }
+
+    expect status() == "OK 0 3\na 2 1\nb 0 -\nc 1 1\n"
+    for clock in 0..2 { expect push("b", clock, [4.0, 8.0]) == "OK {clock + 1}\n" }
+    expect receive_version("a") == "OK 1 8 [-4, -8]"
+    expect push("a", 2, [2.0, 4.0]) == "OK 3\n"
+    expect_version_at(begin_waiting("a", 3) + 2s, "OK 2 8 [-7, -14]")
+
+    // Now b is slowest and has been silent for as long, but it holds nobody back.
+    wait(5s)
+    expect alive("b") == "OK\n"
+  })
+}
+
+test "a restart makes a worker live again, until it times out again" with scenarios {
+  with_server(options: usual, () => {
+    expect_version_at(stall() + 2s, "OK 1 8 [-3, -6]")
+    expect send("ann", "CHECKPOINT\n") == "OK 1\n"
+    restart_with(usual)
+    for name in ["a", "b"] { expect join(name, name) == "OK 1 2\n" }
+    expect push("a", 1, [2.0, 4.0]) == "OK 2\n"
+    expect push("b", 1, [4.0, 8.0]) == "OK 2\n"
+    expect_version_at(begin_waiting("a", 2) + 2s, "OK 2 8 [-6, -12]")
+  })
+}
+
+test "without --worker-timeout, nobody times out" with scenarios {
+  with_server(staleness: 0, () => {
+    wait_until(stall() + 5.5s)
+    expect receive_version("a") == ""
+    expect health() == "OK 0 3\na waiting 1 0\nb connected 1 5\nc connected 0 5\n"
+  })
+}
