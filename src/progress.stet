@@ -31,6 +31,14 @@ pub fn log_time_out(worker: Overdue, applied: [AppliedClock]) {
   log_applied(applied)
 }
 
+pub fn log_kept(worker: Overdue, min_workers: Int) {
+  logging.warn("only --min-workers keeps a silent worker live", [
+    ("worker", "{worker.name}"),
+    ("clock", "{worker.clock}"),
+    ("minimum", "{min_workers}"),
+  ])
+}
+
 fn log_applied(clocks: [AppliedClock]) {
   for applied in clocks {
     logging.info("clock applied", [

@@ -2,20 +2,33 @@
 import tasks
 import ./hub { Hub }
 import ./progress
-import ./timeouts { Policy }
+import ./timeouts { Overdue, Policy }
 
 const interval = 100ms
 
 pub fn run(policy: Policy) {
   claim never uses Hub except [Hub.time_out_next]
 
+  var warned_clock: Int? = none
   loop {
     // Workers are judged as of before the sleep. If the server itself has been paused or busy, that
     // lets it read the requests that came meanwhile, and not take its own delay for their silence.
     as_of = Clock.monotonic()
     if tasks.sleep(interval) is not :woke { return }
-    while Hub.time_out_next(policy, as_of) is :timed_out(worker, applied) {
-      progress.log_time_out(worker, applied)
+    if time_out_all(policy, as_of) is some(kept) and warned_clock != kept.clock {
+      warned_clock = kept.clock
+      progress.log_kept(kept, policy.min_workers)
+    }
+  }
+}
+
+// Returns the worker that would go next, if only the minimum prevents that.
+fn time_out_all(policy: Policy, as_of: MonotonicTime) -> Overdue? {
+  loop {
+    match Hub.time_out_next(policy, as_of) {
+      :timed_out(worker, applied) => progress.log_time_out(worker, applied)
+      :kept(worker) => return worker
+      :nobody_overdue => return none
     }
   }
 }

@@ -1,9 +1,9 @@
 // Time-outs, through the real main. Unless a test says otherwise, s is 0, the rate is 1, the
 // time-out is 2 seconds and the minimum is 2. A request takes 0.1 seconds here.
-import server/scenarios { checkpoint, close, wait }
+import server/scenarios { Checkpoint, checkpoint, close, wait }
 import ./clients {
   alive, health, join, push, push_request, read_version, receive_version, remove, restart_with,
-  send, status, with_server,
+  send, status, token, with_server,
 }
 
 const usual = "--staleness 0 --learning-rate 1 --worker-timeout 2"
@@ -150,5 +150,82 @@ test "without --worker-timeout, nobody times out" with scenarios {
     wait_until(stall() + 5.5s)
     expect receive_version("a") == ""
     expect health() == "OK 0 3\na waiting 1 0\nb connected 1 5\nc connected 0 5\n"
+  })
+}
+
+// ## The minimum, and who goes first
+
+fn warnings(since: Checkpoint) -> List<Text> {
+  since.log_lines().filter(line => line.starts_with("warn: "))
+}
+
+test "the minimum keeps a worker until another joins, but doesn't limit REMOVE" with scenarios {
+  with_server(() => {
+    restart_with(usual)
+    since = checkpoint()
+    expect join("a", "a") == "OK 0 2\n"
+    expect push("a", 0, [2.0, 4.0]) == "OK 1\n"
+    wait_until(begin_waiting("a", 1) + 4.2s)
+    expect health() == "OK 0 3\na waiting 1 0\nb timed_out - -\nc disconnected 0 4\n"
+    expect warnings(since) == [
+      `warn: worker timed out worker="b" clock=0 silence=2`,
+      `warn: only --min-workers keeps a silent worker live worker="c" clock=0 minimum=2`,
+    ]
+
+    if each(false, true) {
+      expect join("b", "b") == "OK 0 2\n"
+      wait(880ms)
+      expect health() == "OK 0 3\na waiting 1 0\nb connected 0 0\nc timed_out - -\n"
+      expect push("b", 0, [4.0, 8.0]) == "OK 1\n"
+      expect receive_version("a") == "OK 1 8 [-3, -6]"
+    } else {
+      expect remove("c") == "OK\n"
+      expect receive_version("a") == "OK 1 8 [-2, -4]"
+      expect health() == "OK 1 3\na connected 1 0\nb timed_out - -\nc removed - -\n"
+    }
+  })
+}
+
+test "the log warns of the minimum once for each clock" with scenarios {
+  with_server(options: "{usual} --min-workers 3", () => {
+    since = checkpoint()
+    for clock in 0..2 {
+      expect push("a", clock, [1.0, 1.0]) == "OK {clock + 1}\n"
+      _ = begin_waiting("a", clock + 1)
+      for name in ["b", "c"] {
+        wait(3s)
+        for connection in ["b", "c"] { expect alive(connection) == "OK\n" }
+        expect push(name, clock, [1.0, 1.0]) == "OK {clock + 1}\n"
+      }
+
+      expect receive_version("a").starts_with("OK {clock + 1} ")
+    }
+
+    expect warnings(since) == [
+      `warn: only --min-workers keeps a silent worker live worker="b" clock=0 minimum=3`,
+      `warn: only --min-workers keeps a silent worker live worker="b" clock=1 minimum=3`,
+    ]
+  })
+}
+
+test "the longest silent goes first" with scenarios {
+  with_server(options: usual, () => {
+    expect alive("b") == "OK\n"
+    expect push("a", 0, [2.0, 4.0]) == "OK 1\n"
+    wait_until(begin_waiting("a", 1) + 3s)
+    expect health() == "OK 0 3\na waiting 1 0\nb connected 0 3\nc timed_out - -\n"
+  })
+}
+
+test "ties go in byte order, until half of the workers are left, rounded up" with scenarios {
+  with_server(() => {
+    (names, left) = each(("a", "a"), ("a b", "a"), ("a b C _", "a b"), ("a b10 b9 b2 B", "a b2 b9"))
+    pairs = names.words().map(name => "{name}:{token(name)}")
+    restart_with("{usual} WORKER_TOKENS={pairs.join(",")}")
+    expect join("a", "a") == "OK 0 2\n"
+    expect push("a", 0, [2.0, 4.0]) == "OK 1\n"
+    _ = clients.pull("a", 1)
+    wait(3s)
+    expect status().lines()[1..].map(line => line.cut(' ').0).join(" ") == left
   })
 }
