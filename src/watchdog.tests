@@ -1,6 +1,8 @@
 // Time-outs, through the real main. Unless a test says otherwise, s is 0, the rate is 1, the
 // time-out is 2 seconds and the minimum is 2. A request takes 0.1 seconds here.
-import server/scenarios { Checkpoint, checkpoint, close, wait }
+import sim
+import tasks
+import server/scenarios { Checkpoint, checkpoint, close, main_host, move_clock, wait, write_bytes }
 import ./clients {
   alive, health, join, push, push_request, read_version, receive_version, remove, restart_with,
   send, status, token, with_server,
@@ -227,5 +229,82 @@ test "ties go in byte order, until half of the workers are left, rounded up" wit
     _ = clients.pull("a", 1)
     wait(3s)
     expect status().lines()[1..].map(line => line.cut(' ').0).join(" ") == left
+  })
+}
+
+// ## Odd times, and races
+
+test "nobody times out for a pull that has ended" with scenarios {
+  with_server(options: "{usual} --min-workers 1", () => {
+    wait_until(stall() + 1.5s)
+    match each(0..3) {
+      0 => close("a")
+      1 => expect join("a again", "a") == "OK 1 2\n"
+      else => expect remove("a") == "OK\n"
+    }
+
+    wait(10s)
+    expect alive("c") == "OK\n"
+  })
+}
+
+test "the longest time-out outlasts the worker's connection" with scenarios {
+  with_server(options: "{usual} --worker-timeout 86400", () => {
+    expect_version_at(stall() + 24h, "OK 1 8 [-3, -6]")
+  })
+}
+
+test "a change of the date makes no time-out early or late" with scenarios {
+  with_server(options: usual, () => {
+    began = stall()
+    move_clock(each(-1h, 1h))
+    expect_version_at(began + 2s, "OK 1 8 [-3, -6]")
+  })
+}
+
+test "a server that was paused reads what came meanwhile before it judges" with scenarios {
+  with_server(options: usual, () => {
+    _ = stall()
+    main_host().pause(10s)
+    wait(1s)
+    reply = simulate(only: [], () => write_bytes("c", "ALIVE\n", 20s))
+    expect reply.bytes() == "OK\n"
+    wait(1s)
+    expect push("c", 0, [6.0, 12.0]) == "OK 1\n"
+  })
+}
+
+test "a push that races its worker's time-out counts if it gets OK, and only then" with scenarios {
+  with_server(options: "{usual} --min-workers 1", () => {
+    wait_until(stall() + 1.9s)
+    (pushed, version) = simulate(
+      only: [],
+      () => tasks.all(
+        () => {
+          _ = tasks.sleep(50ms * Sim.below(8))
+          push("c", 0, [6.0, 12.0])
+        },
+        () => read_version("a", "", timeout: 2s),
+      ),
+    )
+
+    expect (pushed, version) is ("OK 1\n", "OK 1 8 [-4, -8]")
+      | ("ERR timed_out\n", "OK 1 8 [-3, -6]")
+    expect alive("b") == "OK\n"
+  })
+}
+
+test "a REMOVE that races a time-out takes the worker once" with scenarios {
+  with_server(options: "{usual} --min-workers 1", () => {
+    wait_until(stall() + 1.9s)
+    removed = simulate(only: [], () => {
+      _ = tasks.sleep(50ms * Sim.below(8))
+      remove("c")
+    })
+
+    expect (removed, alive("c")) is ("OK\n", "ERR not_live\n")
+      | ("ERR not_live\n", "ERR timed_out\n")
+    expect receive_version("a") == "OK 1 8 [-3, -6]"
+    expect status() == "OK 1 2\na 1 1\nb 1 1\n"
   })
 }
