@@ -20,12 +20,21 @@ pub type Request =
   | remove(Who)
   | checkpoint
 
+// Returns none for an operator's request.
+pub fn Request.client(self) -> Client? {
+  match self {
+    :join(client) | :pull(client, _) | :push(client, _, _) | :alive(client) => client
+    :status | :remove(_) | :checkpoint => none
+  }
+}
+
 // ## The model
 
 pub data ServerModel {
   training: Model,
   latest: Map<Who, Int> = Map(),  // the number of the connection that each worker joined on last
   losses: Map<Who, Int> = Map(),
+  timed_out: Set<Who> = Set(),
 }
 
 // The state that `with_server` leaves.
@@ -44,6 +53,7 @@ pub fn ServerModel.restart(edit self, version_count: Int) {
   }
 
   @losses.clear()
+  @timed_out.clear()
   for who in Who.all { _ = @training.join(who) }
 }
 
@@ -53,6 +63,7 @@ pub fn ServerModel.answer(edit self, request: Request) -> Text {
   match request {
     :join(client) => {
       @latest[client.who] = client.number
+      @timed_out.swap_remove(client.who)
       "OK {@training.join(client.who)} 2\n"
     }
     :pull(client, clock) => match @refusal(client, clock) {
@@ -84,8 +95,14 @@ pub fn ServerModel.answer(edit self, request: Request) -> Text {
   }
 }
 
+pub fn ServerModel.time_out(edit self, who: Who) {
+  _ = @answer(:remove(who))
+  @timed_out.add(who)
+}
+
 fn ServerModel.absence(self, client: Client) -> Text? {
   if @latest.get(client.who) != client.number { return "replaced" }
+  if @timed_out.has(client.who) { return "timed_out" }
   if @training.clocks.has(client.who) { none } else { "not_live" }
 }
 
@@ -119,11 +136,7 @@ pub fn perform(request: Request, timeout: Duration) -> Text {
 pub fn receive(request: Request) -> Text { exchange(request, 10ms, []) }
 
 fn exchange(request: Request, timeout: Duration, bytes: [u8]) -> Text {
-  connection = match request {
-    :join(client) | :pull(client, _) | :push(client, _, _) | :alive(client) => client.connection()
-    :status | :remove(_) | :checkpoint => Text("ann")
-  }
-
+  connection = request.client()?.connection() else Text("ann")
   reply = write_bytes_until(connection, bytes, timeout, reply => reply.bytes().has('\n')).bytes()
   (line, some(rest)) = reply.cut('\n') else return reply.utf8_lossy()
   ["OK", version, ..] = line.utf8_lossy().words().list() else return reply.utf8_lossy()
