@@ -35,8 +35,13 @@ class Connection:
 
 class Worker(Connection):
     def __init__(self, host, port, token):
-        super().__init__(host, port)
-        self.clock, self.size = self.request(f"JOIN {token}")
+        self.host, self.port, self.token = host, port, token
+        self.join()
+
+    def join(self):
+        """JOIN has to be a connection's first request, so this opens a new one."""
+        super().__init__(self.host, self.port)
+        self.clock, self.size = self.request(f"JOIN {self.token}")
 
     def pull(self, format="f32"):
         """Waits until this worker is within the bound. Returns a version and its parameters."""
@@ -51,6 +56,18 @@ class Worker(Connection):
 
 def fit_line(worker, clocks, format="f16"):
     shard = [(x, 3 * x - 2) for x in (random.uniform(-1, 1) for _ in range(100))]
+    while True:
+        try:
+            return train(worker, shard, clocks, format)
+        except Refused as reason:
+            # After not_live or replaced, someone has chosen to go on without this process.
+            if str(reason) != "timed_out":
+                raise
+        worker.stream.close()
+        worker.join()
+
+
+def train(worker, shard, clocks, format):
     while worker.clock < clocks:
         _, (slope, offset) = worker.pull(format)
         errors = [(x, slope * x + offset - y) for x, y in shard]

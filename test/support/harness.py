@@ -71,6 +71,13 @@ def server(workers, options, memory=None, files=None, operators=("ann",)):
         process.kill()
 
 
+def health(operator):
+    """Returns the version, and each worker's state, clock and silence by its name."""
+    version, count = operator.request("HEALTH")
+    lines = [operator.stream.readline().decode().split() for _ in range(count)]
+    return version, {name: tuple(rest) for name, *rest in lines}
+
+
 def join(name):
     return Worker(HOST, PORT, token(name))
 
