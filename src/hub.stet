@@ -138,6 +138,12 @@ fn State.is_latest(self, session: Session) -> Bool { @latest_sessions.get(sessio
 
 // What happens on a connection that has been replaced doesn't count.
 fn State.note(edit self, session: Session, event: Event, now: MonotonicTime) {
+  claim identical(self, State { ..old self, presences: @presences })
+  claim if @is_replaced(session) { identical(self, old self) }
+  claim every other: Name {
+    other == session.name or @presences.get(other) == (old @presences).get(other)
+  }
+
   if @is_latest(session) and edit @presences.get(session.name) is some(presence) {
     presence.note(event, now)
   }
@@ -320,6 +326,39 @@ pub type Verdict =
 
 // Times out at most one worker, since that may change who else is due.
 fn State.time_out_next(edit self, policy: Policy, now: MonotonicTime) -> Verdict {
+  // Someone times out exactly when a worker meets all of the conditions.
+  claim (result is not :nobody_overdue) == any worker in old @training.workers {
+    timeouts.is_overdue(worker, old @training, old @presences, policy.timeout, now)
+  }
+
+  claim match result {
+    :nobody_overdue => identical(self, old self)
+    :kept(_) => identical(self, old self) and @training.workers.size <= policy.min_workers
+    :timed_out(gone, _) => timeouts.first_overdue(old @training, old @presences, policy, now)
+        == gone
+      and @training.follows_removal(old @training, gone.name)
+      and @training.timed_out.has(gone.name)
+  }
+
+  // It never takes a worker that was heard from in time or holds nobody back, drops no gradient,
+  // and leaves the minimum.
+  claim if result is :timed_out(gone, _) {
+    timeouts.silent_since(old @presences, gone.name) is some(since)
+      and now - since >= policy.timeout
+  }
+
+  claim if result is :timed_out(gone, _) {
+    (old @training).has_worker_at(gone.name, gone.clock) and any other in old @training.workers {
+      other.clock > gone.clock + @training.staleness
+        and (old @presences).get(other.name) is some(presence)
+        and presence.activity is :pulling(_, _)
+    }
+  }
+
+  claim if result is :timed_out(gone, _) { not (old @training).has_open_gradient(gone.name) }
+  claim @training.workers.size >= min(old @training.workers.size, policy.min_workers)
+  claim identical(@latest_sessions, old @latest_sessions) and identical(@presences, old @presences)
+
   overdue = timeouts.first_overdue(@training, @presences, policy, now) else return :nobody_overdue
   if @training.workers.size <= policy.min_workers { return :kept(overdue) }
   removal = @training.time_out(overdue.name) catch _ { panic("an overdue worker is live") }

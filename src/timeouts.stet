@@ -2,12 +2,53 @@
 must only panic explicitly
 
 import ./presence { Presence }
-import ./training { Name, Training }
+import ./training { Name, Training, Worker }
 
 pub data Policy { timeout: Duration, min_workers: Int } where timeout > 0s, min_workers >= 1
 
 // A worker that meets every condition for a time-out, apart from the minimum.
 pub data Overdue { name: Name, clock: Int, silence: Duration }
+
+// ## Terms for the claims
+
+// When the worker's silence began, or none during a request.
+pub spec fn silent_since(presences: Map<Name, Presence>, name: Name) -> MonotonicTime? {
+  if presences.get(name) is some(presence) and presence.activity is :silent(since) {
+    since
+  } else {
+    none
+  }
+}
+
+// The worker is in a pull for its own clock, which began at least `time` ago.
+spec fn has_pulled_for(
+  presences: Map<Name, Presence>,
+  worker: Worker,
+  time: Duration,
+  now: MonotonicTime,
+) -> Bool {
+  presences.get(worker.name) is some(presence)
+    and presence.activity is :pulling(clock, since)
+    and clock == worker.clock
+    and now - since >= time
+}
+
+pub spec fn is_overdue(
+  worker: Worker,
+  training: Training,
+  presences: Map<Name, Presence>,
+  timeout: Duration,
+  now: MonotonicTime,
+) -> Bool {
+  (every other in training.workers { worker.clock <= other.clock })
+    and silent_since(presences, worker.name) is some(since)
+    and now - since >= timeout
+    and any other in training.workers {
+      not training.is_within_bound(other.clock) and has_pulled_for(presences, other, timeout, now)
+    }
+}
+
+// ## The rule
 
 // Returns the one that goes first: the longest silent, and of those the first by name.
 pub fn first_overdue(
@@ -16,6 +57,31 @@ pub fn first_overdue(
   policy: Policy,
   now: MonotonicTime,
 ) -> Overdue? {
+  claim (result is not none) == any worker in training.workers {
+    is_overdue(worker, training, presences, policy.timeout, now)
+  }
+
+  claim if result is some(first) {
+    any worker in training.workers {
+      worker.name == first.name
+        and worker.clock == first.clock
+        and is_overdue(worker, training, presences, policy.timeout, now)
+    }
+  }
+
+  claim if result is some(first) {
+    silent_since(presences, first.name) is some(since) and first.silence == now - since
+  }
+
+  // No other has been silent for longer, or for as long with an earlier name.
+  claim every worker in training.workers {
+    if result is some(first)
+        and is_overdue(worker, training, presences, policy.timeout, now)
+        and silent_since(presences, worker.name) is some(since) {
+      now - since < first.silence or (now - since == first.silence and first.name <= worker.name)
+    }
+  }
+
   if not is_stalled(training, presences, policy, now) { return none }
   var first: Overdue? = none
   for worker in training.workers {

@@ -72,6 +72,11 @@ pub spec fn Training.is_within_bound(self, clock: Int) -> Bool {
   every worker in @workers { clock <= worker.clock + @staleness }
 }
 
+// The worker has pushed a gradient that hasn't been applied yet.
+pub spec fn Training.has_open_gradient(self, name: Str) -> Bool {
+  any worker in @workers { worker.name == name and not worker.pending.is_empty() }
+}
+
 spec fn names_of(workers: [Worker]) -> [Text] { workers.map(worker => worker.name) }
 
 // The worker holds one gradient for each clock from the version's up to its own, and no other.
@@ -227,6 +232,7 @@ pub fn Training.remove(edit self, name: Str) -> Removal {
   // The slowest clock doesn't go down.
   claim @version.number >= old @version.number
   claim if succeeds { @follows_removal(old self, name) }
+  claim if succeeds { result.applied.size == @version.number - old @version.number }
 
   index = @find(name) else fail Refusal.not_live
   worker = @workers.remove(index)
@@ -236,6 +242,10 @@ pub fn Training.remove(edit self, name: Str) -> Removal {
 
 // Removes a worker, and remembers why.
 pub fn Training.time_out(edit self, name: Name) -> Removal {
+  claim succeeds == any worker in old @workers { worker.name == name }
+  claim if succeeds { @follows_removal(old self, name) and @timed_out.has(name) }
+  claim if succeeds { result.applied.size == @version.number - old @version.number }
+
   removal = @remove(name)
   @timed_out.add(name)
   removal
