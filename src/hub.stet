@@ -39,6 +39,9 @@ pub type State {
     session.name == name and session.number <= @session_count
   }
 
+  // A time-out can be judged for every live worker.
+  claim every worker in @training.workers { @presences.has(worker.name) }
+
   // A session that has been replaced never acts for its worker again.
   claim every method {
     every session: Session {
@@ -361,7 +364,7 @@ fn State.time_out_next(edit self, policy: Policy, now: MonotonicTime) -> Verdict
 
   overdue = timeouts.first_overdue(@training, @presences, policy, now) else return :nobody_overdue
   if @training.workers.size <= policy.min_workers { return :kept(overdue) }
-  removal = @training.time_out(overdue.name) catch _ { panic("an overdue worker is live") }
+  removal = @training.time_out(overdue.name) catch _ { never }
   if not removal.applied.is_empty() { @wake_workers_within_bound() }
   :timed_out(overdue, removal.applied)
 }

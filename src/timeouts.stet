@@ -57,6 +57,8 @@ pub fn first_overdue(
   policy: Policy,
   now: MonotonicTime,
 ) -> Overdue? {
+  proved require every worker in training.workers { presences.has(worker.name) }
+
   claim (result is not none) == any worker in training.workers {
     is_overdue(worker, training, presences, policy.timeout, now)
   }
@@ -86,7 +88,7 @@ pub fn first_overdue(
   var first: Overdue? = none
   for worker in training.workers {
     if worker.clock != training.version.number { continue }
-    silence = presence_of(presences, worker.name).silence(now)
+    silence = presences[worker.name].silence(now)
     if silence < policy.timeout { continue }
     if first is some(other) and other.goes_before(worker.name, silence) { continue }
     first = Overdue { name: worker.name, clock: worker.clock, silence }
@@ -106,13 +108,11 @@ fn is_stalled(
   policy: Policy,
   now: MonotonicTime,
 ) -> Bool {
+  proved require every worker in training.workers { presences.has(worker.name) }
+
   training.workers.any(worker => {
     training.is_too_far_ahead(worker.clock)
-      and presence_of(presences, worker.name).pulling_since(worker.clock) is some(since)
+      and presences[worker.name].pulling_since(worker.clock) is some(since)
       and now - since >= policy.timeout
   })
-}
-
-fn presence_of(presences: Map<Name, Presence>, name: Str) -> Presence {
-  presences.get(name) else panic("every live worker has a presence")
 }
