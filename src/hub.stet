@@ -121,6 +121,7 @@ fn State.join(edit self, name: Name) -> Welcome {
   claim result.session.name == name and @is_at(result.session, result.clock)
   claim result.size == @training.version.parameters.size
   claim @training.follows_join(old @training, name)
+  claim timeouts.silent_since(@presences, name) is none
 
   // It replaces the worker's earlier session, and nobody else's.
   claim if (old @latest_sessions).get(name) is some(earlier) { @is_replaced(earlier) }
@@ -143,6 +144,10 @@ fn State.is_latest(self, session: Session) -> Bool { @latest_sessions.get(sessio
 fn State.note(edit self, session: Session, event: Event, now: MonotonicTime) {
   claim identical(self, State { ..old self, presences: @presences })
   claim if @is_replaced(session) { identical(self, old self) }
+  claim if @is_latest(session) and event is :request_began | :pull_began(_) {
+    timeouts.silent_since(@presences, session.name) is none
+  }
+
   claim every other: Name {
     other == session.name or @presences.get(other) == (old @presences).get(other)
   }

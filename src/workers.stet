@@ -17,6 +17,13 @@ unique type Attendance { session: Session } cleanup note(session, :connection_en
 
 fn note(session: Session, event: Event) { Hub.note(session, event, Clock.monotonic()) }
 
+// The hub doesn't count the worker as silent, unless this connection has been replaced.
+spec fn is_in_request() -> Bool {
+  not Hub.note called
+    or (last Hub.note(_, event, _) returned _ and event is :request_began | :pull_began(_))
+    or last listener.Connection.wait_for_input_or returned :condition_met
+}
+
 pub fn serve(edit connection: listener.Connection, name: Name) {
   // Each pull, push and ALIVE is the request that was just parsed, and is made as this worker.
   claim before pull(_, session, clock, format, _) {
@@ -50,6 +57,11 @@ pub fn serve(edit connection: listener.Connection, name: Name) {
   // Nothing else can reply, so an "OK" always comes from a request that succeeded.
   claim never uses listener.Connection.send except [send_welcome, pull, push, alive, refuse]
   claim before send_welcome(_, sent) { last Hub.join returned welcome and sent == welcome }
+
+  // A worker isn't silent while its request is being read or its reply is being sent.
+  claim before listener.Connection.read_line(_, _) { is_in_request() }
+  claim before listener.Connection.read_exact(_, _) { is_in_request() }
+  claim before listener.Connection.send(_, _) { is_in_request() }
 
   // A worker can do none of an operator's work.
   claim never uses Hub except [
