@@ -286,15 +286,12 @@ fn State.health(self, now: MonotonicTime) -> Health {
   clocks = Map.of(@training.workers, worker => (worker.name, worker.clock))
   var workers = List<(Name, WorkerHealth)>()
   for name, presence in @presences {
-    workers.push(
-      (
-        name,
-        match clocks.get(name) {
-          some(clock) => :live(@link(presence, clock), clock, presence.silence(now))
-          none => if @training.timed_out.has(name) { :timed_out } else { :removed }
-        },
-      )
-    )
+    health: WorkerHealth = match clocks.get(name) {
+      some(clock) => :live(@link(presence, clock), clock, presence.silence(now))
+      none => if @training.timed_out.has(name) { :timed_out } else { :removed }
+    }
+
+    workers.push((name, health))
   }
 
   workers.sort_by(((name, _)) => name[..])
@@ -334,7 +331,7 @@ pub type Verdict =
 
 // Times out at most one worker, since that may change who else is due.
 fn State.time_out_next(edit self, policy: Policy, now: MonotonicTime) -> Verdict {
-  // Someone times out exactly when a worker meets all of the conditions.
+  // A worker that's overdue is always found, and is only kept for the minimum.
   claim (result is not :nobody_overdue) == any worker in old @training.workers {
     timeouts.is_overdue(worker, old @training, old @presences, policy.timeout, now)
   }
