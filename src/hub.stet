@@ -42,6 +42,9 @@ pub type State {
   // A time-out can be judged for every live worker.
   claim every worker in @training.workers { @presences.has(worker.name) }
 
+  // Only a worker's own connections change what has been heard from it.
+  claim every method except [join, note] { identical(@presences, old @presences) }
+
   // A session that has been replaced never acts for its worker again.
   claim every method {
     every session: Session {
@@ -122,6 +125,9 @@ fn State.join(edit self, name: Name) -> Welcome {
   claim result.size == @training.version.parameters.size
   claim @training.follows_join(old @training, name)
   claim timeouts.silent_since(@presences, name) is none
+  claim every other: Name {
+    other == name or @presences.get(other) == (old @presences).get(other)
+  }
 
   // It replaces the worker's earlier session, and nobody else's.
   claim if (old @latest_sessions).get(name) is some(earlier) { @is_replaced(earlier) }
@@ -362,7 +368,7 @@ fn State.time_out_next(edit self, policy: Policy, now: MonotonicTime) -> Verdict
 
   claim if result is :timed_out(gone, _) { not (old @training).has_open_gradient(gone.name) }
   claim @training.workers.size >= min(old @training.workers.size, policy.min_workers)
-  claim identical(@latest_sessions, old @latest_sessions) and identical(@presences, old @presences)
+  claim identical(@latest_sessions, old @latest_sessions)
 
   overdue = timeouts.first_overdue(@training, @presences, policy, now) else return :nobody_overdue
   if @training.workers.size <= policy.min_workers { return :kept(overdue) }
