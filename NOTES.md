@@ -1,7 +1,10 @@
 # Notes
 
 ## Open questions about the spec
-None.
+- May a worker that's more than s clocks ahead read the parameters, just to score them? The ticket
+  for PARAMETERS says that it names no clock and doesn't wait, but SPEC.md says that no such worker
+  receives parameters (rule 1), and the server can't tell scoring from training. So for now it gets
+  `ERR too_far_ahead` at once. With s = 0, that's from a worker's push until the last of the others'.
 
 ## Rules that must always hold
 1. No worker receives parameters while its clock is more than the slowest live worker's clock plus
@@ -23,6 +26,9 @@ None.
 11. A time-out never drops a gradient that got `OK`.
 12. A worker that meets the conditions for a time-out (README.md) times out within a second, even if
     no further request arrives from anyone.
+13. The bytes of a reply to PARAMETERS are exactly those of the version that it names, even if clocks
+    are applied while they're being sent.
+14. Reading the parameters never changes a clock, a gradient or a version.
 
 ## Other rules
 - Every worker that the server is configured with is live from each start, so the first to connect
@@ -41,8 +47,8 @@ None.
 - The log warns once for each clock at which only `--min-workers` prevents a time-out, even if that
   ends and happens again, or is true of several workers.
 - A step that overflows is applied, so one huge but finite gradient can make a parameter infinite.
-  Every pull and checkpoint then gets `overflow`. The version before it is seldom worth keeping, and
-  the way back is a checkpoint.
+  Every pull, PARAMETERS and checkpoint then gets `overflow`. The version before it is seldom worth
+  keeping, and the way back is a checkpoint.
 - A checkpoint holds only the version. After a restart every configured worker is live at that
   clock, even one that was removed or timed out, and gradients for open clocks have to be pushed
   again.
@@ -65,9 +71,10 @@ None.
   name's tokens count together.
 - The 5 seconds may count from when the later connection signed in. A worker's connection that's
   replaced partway through a push keeps its place until that push ends.
-- When memory is short, a checkpoint waits for its turn, as a large pull or push does. One that
-  can't get any for up to a minute ends with `try_later`. A transfer that stalls may then be ended
-  within seconds.
+- When memory is short, a checkpoint or a PARAMETERS waits for its turn, as a large pull or push
+  does, and then takes the newest version. One that can't get any for up to a minute ends with
+  `try_later`. A transfer that stalls may then be ended within seconds.
+- A worker's refused PARAMETERS is logged, as its other refused requests are. An operator's isn't.
 - Training never waits for the log. If standard error fails or isn't read in time, lines are
   dropped, and a later line says how many.
 - It exits with 2 for a bad setting, and 1 for any other failure.
