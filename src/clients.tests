@@ -55,6 +55,10 @@ pub fn pull(connection: Str, clock: Int, format: Format = :f32) -> Text {
   read_version(connection, "PULL {clock} {format.name}\n", format)
 }
 
+pub fn parameters(connection: Str, format: Format = :f32) -> Text {
+  read_version(connection, "PARAMETERS {format.name}\n", format)
+}
+
 pub fn push_request(clock: Int, values: [F32], format: Format = :f32, loss: F64 = 1.0) -> List<u8> {
   bytes = vectors.encode(values, format) else panic("the values don't fit")
   concat(["PUSH {clock} {loss} {format.name} {bytes.size}\n", bytes])

@@ -8,6 +8,7 @@ import ./progress
 import ./protocol
 import ./refusal { Refusal }
 import ./training { Name }
+import ./vectors { Format }
 
 // The reply is a refusal, or it comes from doing what the latest request asked.
 spec fn answers_request(reply: [u8]) -> Bool {
@@ -17,6 +18,9 @@ spec fn answers_request(reply: [u8]) -> Bool {
       :health => last health_reply(_) returned text and reply == text.bytes
       :remove(worker) => last Hub.remove(removed) returned _ and removed == worker
       :checkpoint => last take_checkpoint(_, _, _) returned text and reply == text.bytes
+      :parameters(format) => last Hub.version returned version
+        and (reply == "OK {version.number} {version.parameters.size * format.width}\n".bytes
+          or vectors.holds_rounded(reply, format, version.parameters.value))
     }
 }
 
@@ -54,6 +58,10 @@ pub fn serve(edit connection: listener.Connection, operator: Str, folder: io.Fol
       :health => health_reply(Hub.health(Clock.monotonic()))
       :remove(worker) => remove(worker, operator)
       :checkpoint => take_checkpoint(edit connection, folder, operator)
+      :parameters(format) => {
+        send_parameters(edit connection, format)
+        continue
+      }
     } catch Refusal(reason) {
       "ERR {reason.name}\n"
     }
@@ -113,6 +121,22 @@ fn take_checkpoint(edit connection: listener.Connection, folder: io.Folder, oper
 
   logging.info("checkpoint saved", [("version", "{version.number}"), ("operator", "{operator}")])
   "OK {version.number}\n"
+}
+
+fn send_parameters(edit connection: listener.Connection, format: Format) {
+  connection.flush()  // Earlier replies don't wait for memory.
+  size = Hub.version().parameters.size
+  connection.reserve_memory(size * format.width)
+
+  (number, bytes) = encode_newest(format)
+  connection.send("OK {number} {bytes.size}\n")
+  connection.send(bytes)
+}
+
+// The version is let go of here, so that a slow reader doesn't hold it as well as its bytes.
+fn encode_newest(format: Format) -> (Int, List<u8>) {
+  version = Hub.version()
+  (version.number, vectors.encode(version.parameters.value, format) else fail Refusal.overflow)
 }
 
 fn status_reply(status: Status) -> Text {

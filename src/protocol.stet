@@ -16,7 +16,7 @@ pub type WorkerRequest = pull(clock: Int, format: Format) | push(Push) | alive
 
 // The line is followed by `byte_count` bytes, which are the gradient.
 pub data Push { clock: Int, loss: F64, format: Format, byte_count: Int }
-pub type OperatorRequest = status | health | remove(worker: Name) | checkpoint
+pub type OperatorRequest = status | health | remove(worker: Name) | checkpoint | parameters(Format)
 
 // A token may have spaces in it, so it's the rest of the line.
 pub fn parse_greeting(line: [u8]) -> Greeting? {
@@ -48,6 +48,7 @@ pub fn parse_operator_request(line: [u8]) -> OperatorRequest? {
     ["HEALTH"] => :health
     ["REMOVE", worker] => :remove(try Name.of(worker))
     ["CHECKPOINT"] => :checkpoint
+    ["PARAMETERS", format] => :parameters(try Format.from_name(format))
     else => none
   }
 }
