@@ -35,6 +35,7 @@ test "silence counts from the end of any request, and is rounded down" with scen
     (request, reply) = each(
       (concat(["ALIVE\n"]), "OK\n"),
       (concat(["PULL 0 f32\n"]), "OK 0 8\n"),
+      (concat(["PARAMETERS f32\n"]), "OK 0 8\n"),
       (concat(["PULL 7 f32\n"]), "ERR wrong_clock\n"),
       (push_request(7, [1.0, 1.0]), "ERR wrong_clock\n"),
     )
@@ -86,7 +87,7 @@ test "a worker isn't silent, or waiting, while its parameters are being sent" wi
   with_server(() => {
     restart_with("--staleness 0 --parameters 100000")
     expect join("large", "a") == "OK 0 100000\n"
-    expect write_bytes("large", "PULL 0 f32\n", 0s).bytes().is_empty()
+    expect write_bytes("large", each("PULL 0 f32\n", "PARAMETERS f32\n"), 0s).bytes().is_empty()
     wait(10s)
     expect health_of("a") == "a connected 0 0"
     expect write_bytes("large", "", 1s).bytes().size == "OK 0 400000\n".size + 400_000

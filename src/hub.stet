@@ -16,6 +16,7 @@ pub shared port Hub = State {
   check_live,
   answer_waiter,
   pull,
+  newest_for,
   push,
   begin_visit,
   is_latest_visit,
@@ -228,6 +229,13 @@ fn State.pull(self, session: Session, clock: Int) -> Version fails Refusal {
 
   @check_session(session)
   @training.pull(session.name, clock)
+}
+
+// A worker that names no clock is still held to the bound, at the clock that it has.
+fn State.newest_for(self, session: Session) -> Version fails Refusal {
+  @check_session(session)
+  index = @training.locate(session.name)
+  @training.pull(session.name, @training.workers[index].clock)
 }
 
 fn State.push(edit self, session: Session, gradient: Gradient) -> List<AppliedClock> fails Refusal {

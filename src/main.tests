@@ -547,6 +547,7 @@ test "parameters that have diverged are neither sent nor saved" with scenarios {
   with_server(() => {
     for clock in 0..3 { finish_clock(clock, [F32.max_value(), 0.0]) }
     expect pull("a", 3) == "ERR overflow\n"
+    for reader in ["a", "ann"] { expect clients.parameters(reader) == "ERR overflow\n" }
     expect take_checkpoint() == "ERR overflow\n"
   })
 }

@@ -1,8 +1,11 @@
 // PARAMETERS, through the real main. Unless a test says otherwise, the workers are a and b, s is 1
 // and the rate is 1.
 import server/scenarios { checkpoint, count_files_containing, wait, write_bytes, write_file }
-import ./clients { join, parameters, push, restart_with, send, token, with_server }
-import ./vectors
+import ./clients {
+  alive, join, parameters, pull, push, receive_version, remove, restart_with, send, status, token,
+  with_server,
+}
+import ./vectors { Format }
 
 const usual: Text = "--staleness 1 --learning-rate 1 WORKER_TOKENS=a:{token("a")},b:{token("b")}"
 
@@ -23,6 +26,11 @@ fn with_both_joined(options: Str = "", size: Int = 2, scenario: fn()) {
   })
 }
 
+// Takes worker a to clock 2, which is past the bound until b pushes.
+fn run_ahead() {
+  for clock in 0..2 { expect push("a", clock, [2.0, 4.0]) == "OK {clock + 1}\n" }
+}
+
 // ## What's read
 
 test "an operator reads the parameters in either format, and leaves no trace" with scenarios {
@@ -32,6 +40,54 @@ test "an operator reads the parameters in either format, and leaves no trace" wi
     expect parameters("ann", :f16) == "OK 0 4 [1.5, -2]"
     expect count_files_containing("SSP1") == 0
     expect since.log_lines() == []
+  })
+}
+
+test "workers and operators read the newest version, and change nothing" with scenarios {
+  with_both_joined(() => {
+    expect push("a", 0, [2.0, 4.0]) == "OK 1\n"
+    expect parameters("a") == "OK 0 8 [0, 0]"
+    expect push("b", 0, [4.0, 8.0]) == "OK 1\n"
+    before = status()
+    since = checkpoint()
+    for reader in ["a", "b", "ann"] {
+      expect parameters(reader) == "OK 1 8 [-3, -6]"
+      expect parameters(reader, :f16) == "OK 1 4 [-3, -6]"
+    }
+
+    expect status() == before
+    expect since.log_lines() == []
+    expect push("a", 1, [2.0, 4.0]) == "OK 2\n"
+  })
+}
+
+test "a reading neither waits nor ends a pull's wait" with scenarios {
+  with_both_joined(() => {
+    run_ahead()
+    expect pull("a", 2) == ""
+    for reader in ["ann", "b"] {
+      expect clients.read_version(reader, "PARAMETERS f32\n", timeout: 10ms) == "OK 0 8 [0, 0]"
+    }
+
+    expect receive_version("a") == ""
+    expect push("b", 0, [4.0, 8.0]) == "OK 1\n"
+    expect receive_version("a") == "OK 1 8 [-3, -6]"
+  })
+}
+
+test "a reading ends a worker's silence, until it has timed out" with scenarios {
+  with_both_joined(options: "--worker-timeout 2", () => {
+    run_ahead()
+    expect pull("a", 2) == ""
+    for _ in 0..5 {
+      expect parameters("b") == "OK 0 8 [0, 0]"
+      wait(900ms)  // The request took the rest of the second.
+    }
+
+    expect receive_version("a") == ""
+    wait(1980ms)
+    expect receive_version("a") == "OK 2 8 [-4, -8]"
+    expect parameters("b") == "ERR timed_out\n"
   })
 }
 
@@ -59,19 +115,61 @@ test "the bytes are the named version's, though clocks are applied meanwhile" wi
   })
 }
 
+test "a worker's reading is cut off only if that worker joins again" with scenarios {
+  with_both_joined(size: 100_000, () => {
+    for reader in ["a", "b", "ann"] {
+      expect write_bytes(reader, "PARAMETERS f32\n", 0s).bytes().is_empty()
+    }
+
+    wait(1s)
+    expect join("a again", "a") == "OK 0 100000\n"
+    expect send("ann again", "OPERATOR {token("ann")}\n") == "OK\n"
+    whole = concat(["OK 0 400000\n", List.filled(400_000, u8(0))])
+    for reader in ["b", "ann"] { expect write_bytes(reader, "", 1s).bytes() == whole }
+    cut_off = write_bytes("a", "", 1s)
+    expect cut_off.is_closed()
+    expect cut_off.bytes().size < whole.size and whole.starts_with(cut_off.bytes())
+  })
+}
+
 // ## Refusals
+
+test "a worker that's past the bound is refused at once, until it's within it" with scenarios {
+  with_both_joined(() => {
+    run_ahead()
+    expect alive("a") == "OK\n"
+    expect parameters("a", each(Format.all)) == "ERR too_far_ahead\n"
+    expect push("b", 0, [4.0, 8.0]) == "OK 1\n"
+    expect parameters("a") == "OK 1 8 [-3, -6]"
+  })
+}
+
+test "a worker that's replaced or removed is refused as its ALIVE is" with scenarios {
+  with_both_joined(() => {
+    if each(false, true) { run_ahead() }
+    expect join("a again", "a").starts_with("OK")
+    expect parameters("a") == "ERR replaced\n"
+    expect remove("b") == "OK\n"
+    expect parameters("b") == "ERR not_live\n"
+    expect remove("a") == "OK\n"
+    for connection in ["a", "a again", "b"] { expect parameters(connection) == alive(connection) }
+  })
+}
 
 test "a parameter that's too large for the format leaves the connection open" with scenarios {
   starting_from([70_000.0, 1.0], () => {
-    expect parameters("ann", :f16) == "ERR overflow\n"
-    expect parameters("ann") == "OK 0 8 [70000, 1]"
+    expect join("a", "a") == "OK 0 2\n"
+    for reader in ["ann", "a"] {
+      expect parameters(reader, :f16) == "ERR overflow\n"
+      expect parameters(reader) == "OK 0 8 [70000, 1]"
+    }
   })
 }
 
 test "PARAMETERS needs one known format, and a connection that has signed in" with scenarios {
   with_both_joined(() => {
     malformed = each("PARAMETERS\n", "PARAMETERS f64\n", "PARAMETERS f32 0\n")
-    for (connection, request) in [("ann", malformed), ("stranger", "PARAMETERS f32\n")] {
+    for (connection, request) in [("ann", malformed), ("a", malformed), ("x", "PARAMETERS f32\n")] {
       reply = write_bytes(connection, request, 1s)
       expect reply.bytes() == "ERR bad_request\n" and reply.is_closed()
     }

@@ -12,7 +12,7 @@ pub const max_greeting_size = max_line_size + 16_384
 // A connection's first request.
 pub type Greeting = worker(token: Text) | operator(token: Text)
 
-pub type WorkerRequest = pull(clock: Int, format: Format) | push(Push) | alive
+pub type WorkerRequest = pull(clock: Int, format: Format) | push(Push) | alive | parameters(Format)
 
 // The line is followed by `byte_count` bytes, which are the gradient.
 pub data Push { clock: Int, loss: F64, format: Format, byte_count: Int }
@@ -38,6 +38,7 @@ pub fn parse_worker_request(line: [u8]) -> WorkerRequest? {
       byte_count: try byte_count.parse_digits(10),
     })
     ["ALIVE"] => :alive
+    ["PARAMETERS", format] => :parameters(try Format.from_name(format))
     else => none
   }
 }

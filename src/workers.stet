@@ -9,7 +9,7 @@ import ./presence { Event }
 import ./progress
 import ./protocol { Push }
 import ./refusal { Refusal }
-import ./training { Name }
+import ./training { Name, Version }
 import ./vectors { Format }
 
 // However a connection ends, the hub hears of it.
@@ -55,7 +55,14 @@ pub fn serve(edit connection: listener.Connection, name: Name) {
   claim never uses Hub.push except [push]
 
   // Nothing else can reply, so an "OK" always comes from a request that succeeded.
-  claim never uses listener.Connection.send except [send_welcome, pull, push, alive, refuse]
+  claim never uses listener.Connection.send except [
+    send_welcome,
+    pull,
+    send_parameters,
+    push,
+    alive,
+    refuse,
+  ]
   claim before send_welcome(_, sent) { last Hub.join returned welcome and sent == welcome }
 
   // A worker isn't silent while its request is being read or its reply is being sent.
@@ -71,6 +78,7 @@ pub fn serve(edit connection: listener.Connection, name: Name) {
     Hub.check_live,
     Hub.answer_waiter,
     Hub.pull,
+    Hub.newest_for,
     Hub.push,
   ]
   claim never uses files
@@ -96,6 +104,7 @@ pub fn serve(edit connection: listener.Connection, name: Name) {
         push(edit connection, welcome.session, header)
       }
       :alive => alive(edit connection, welcome.session)
+      :parameters(format) => send_parameters(edit connection, welcome.session, format, welcome.size)
     } catch Refusal(reason) {
       logging.warn("request refused", [("worker", "{name}"), ("reason", "{reason.name}")])
       refuse(edit connection, reason.name)
@@ -161,7 +170,26 @@ fn pull(
   // Memory may have to be waited for too, so that comes after earlier replies and before the grant.
   connection.flush()
   connection.reserve_memory(size * format.width)
-  version = Hub.pull(session, clock)
+  send_version(edit connection, session, Hub.pull(session, clock), format)
+}
+
+fn send_parameters(
+  edit connection: listener.Connection,
+  session: Session,
+  format: Format,
+  size: Size,
+) {
+  connection.flush()  // Earlier replies don't wait for memory.
+  connection.reserve_memory(size * format.width)
+  send_version(edit connection, session, Hub.newest_for(session), format)
+}
+
+fn send_version(
+  edit connection: listener.Connection,
+  session: Session,
+  version: Version,
+  format: Format,
+) {
   bytes = vectors.encode(version.parameters.value, format) else fail Refusal.overflow
 
   // There's only memory for one transfer for each worker, so a replaced connection's is cut off.
