@@ -16,6 +16,7 @@ pub type Request =
   | pull(Client, clock: Int)
   | push(Client, clock: Int, value: Int)  // The value is also the loss.
   | alive(Client)
+  | parameters(Client?)  // With no client, it's the operator's.
   | status
   | remove(Who)
   | checkpoint
@@ -24,6 +25,7 @@ pub type Request =
 pub fn Request.client(self) -> Client? {
   match self {
     :join(client) | :pull(client, _) | :push(client, _, _) | :alive(client) => client
+    :parameters(client) => client
     :status | :remove(_) | :checkpoint => none
   }
 }
@@ -78,6 +80,15 @@ pub fn ServerModel.answer(edit self, request: Request) -> Text {
       "OK {clock + 1}\n"
     }
     :alive(client) => @absence(client).map(reason => "ERR {reason}\n") else "OK\n"
+    :parameters(reader) => {
+      if reader is some(client) {
+        if @absence(client) is some(reason) { return "ERR {reason}\n" }
+        is_ahead = @training.clocks[client.who] > version + @training.staleness
+        if is_ahead { return "ERR too_far_ahead\n" }
+      }
+
+      "OK {version} 8\n{@parameters()}"
+    }
     :status => {
       lines = @training.clocks.map((who, clock) => {
         "{who.name} {clock} {@losses.get(who).map(loss => "{loss}") else "-"}\n"
@@ -126,6 +137,7 @@ pub fn perform(request: Request, timeout: Duration) -> Text {
     :pull(_, clock) => concat(["PULL {clock} f32\n"])
     :push(_, clock, value) => push_request(clock, [F32(value), F32(-value)], loss: F64(value))
     :alive(_) => concat(["ALIVE\n"])
+    :parameters(_) => concat(["PARAMETERS f32\n"])
     :status => concat(["STATUS\n"])
     :remove(who) => concat(["REMOVE {who.name}\n"])
     :checkpoint => concat(["CHECKPOINT\n"])
@@ -141,7 +153,7 @@ fn exchange(request: Request, timeout: Duration, bytes: [u8]) -> Text {
   (line, some(rest)) = reply.cut('\n') else return reply.utf8_lossy()
   ["OK", version, ..] = line.utf8_lossy().words().list() else return reply.utf8_lossy()
   "{line.utf8_lossy()}\n" + match request {
-    :pull(_, _) => "{floats_in(rest)}"
+    :pull(_, _) | :parameters(_) => "{floats_in(rest)}"
     :status => rest.utf8_lossy().lines().sorted().map(worker => "{worker}\n").join("")
     :checkpoint => {
       file = read_file_bytes("saved/version-{version}.checkpoint") else panic("it wasn't saved")

@@ -20,6 +20,8 @@ type Step =
   | old_connection_acts(Who)
   | alive(Who)
   | slow_alive(Who, Pause)  // It pauses partway through the line.
+  | score(Who, i8)          // It reads the parameters before and after a push.
+  | operator_scores
   | hang_up(Who)
   | remove(Who)
   | checkpoint
@@ -167,6 +169,7 @@ fn Comparison.take_step(edit self, step: Step) {
       @ask(:push(@replaced[who], @clock(who), 100))
       @ask(:pull(@replaced[who], @clock(who)))
       @ask(:alive(@replaced[who]))
+      @ask(:parameters(@replaced[who]))
     }
     :alive(who) => @ask(:alive(@client(who)))
     :slow_alive(who, seconds) => if @can_speak(@client(who)) {
@@ -176,6 +179,12 @@ fn Comparison.take_step(edit self, step: Step) {
       @pause(1s * seconds)
       @ask(:alive(@client(who)))
     }
+    :score(who, value) => {
+      @ask(:parameters(@client(who)))
+      @ask(:push(@client(who), @clock(who), value))
+      @ask(:parameters(@client(who)))
+    }
+    :operator_scores => @ask(:parameters(none))
     :hang_up(who) => @hang_up(who)
     :remove(who) => @ask(:remove(who))
     :checkpoint => {

@@ -1,5 +1,6 @@
 // Simulates runs in which workers lose their connections, are removed and come back, while an
-// operator takes checkpoints. Every reply has to be the model's, for some order of the requests.
+// operator takes checkpoints and reads the parameters. Every reply has to be the model's, for some
+// order of the requests.
 import concurrency_check { Call, Timing }
 import tasks
 import server/scenarios { checkpoint, close, set_disk_fault }
@@ -18,9 +19,10 @@ const tick = 100ms
 data WorkerPlot {
   pause: Ticks = 0,              // how long each gradient takes
   reconnects_at: Ticks? = none,  // a clock at which its connection breaks between pull and push
+  scores: Bool = false,          // whether it reads the parameters after each step
 }
 
-type Order = remove(Who) | checkpoint
+type Order = remove(Who) | checkpoint | parameters
 type Orders = List<(Ticks, Order)> where it.size <= 4  // each with the pause before it
 
 data Plot { staleness: SmallStaleness, workers: [WorkerPlot; 3], orders: Orders }
@@ -57,6 +59,7 @@ fn work(who: Who, plot: WorkerPlot) -> Calls {
     }
 
     clock = number_in(reply)
+    if plot.scores { _ = ask(edit calls, :parameters(client)) }
   }
 
   calls
@@ -69,6 +72,7 @@ fn operate(orders: Orders) -> Calls {
     _ = ask(edit calls, match order {
       :remove(who) => :remove(who)
       :checkpoint => :checkpoint
+      :parameters => :parameters(none)
     })
   }
 
@@ -129,6 +133,22 @@ test "workers reconnect while the slowest one is removed" with scenarios {
   ]
   simulate_plot(Plot { staleness: 0, workers, orders: [(5, :remove(:c))] }, calls => {
     for who in Who.all { expect calls[Int(who)].any(call => call.request is :join(_)) }
+  })
+}
+
+test "everyone reads the parameters while clocks are applied" with scenarios {
+  workers = [
+    WorkerPlot { scores: true },
+    WorkerPlot { scores: true },
+    WorkerPlot { scores: true, pause: 2 },
+  ]
+  orders: Orders = List.filled(4, (2, Order.parameters))
+  simulate_plot(Plot { staleness: 0, workers, orders }, calls => {
+    expect calls[0].any(call => call.result == "ERR too_far_ahead\n")
+    expect calls[2].any(
+      call => call.request is :parameters(_) and call.result != "ERR too_far_ahead\n"
+    )
+    expect calls[3][0].result != calls[3][3].result
   })
 }
 
