@@ -74,6 +74,10 @@
 - When memory is short, a checkpoint or a PARAMETERS waits for its turn, as a large pull or push
   does, and then takes the newest version. One that can't get any for up to a minute ends with
   `try_later`. A transfer that stalls may then be ended within seconds.
+- Operators' PARAMETERS never take the memory that's set aside for training. Two are sent at once,
+  and one more for each copy of the parameters that fits beyond what's needed to start. Others wait
+  for up to a minute, and then end with `try_later`. The one that takes the last place is ended if
+  its client reads nothing for about 3 seconds.
 - A worker's refused PARAMETERS is logged, as its other refused requests are. An operator's isn't.
 - Training never waits for the log. If standard error fails or isn't read in time, lines are
   dropped, and a later line says how many.

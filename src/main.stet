@@ -10,6 +10,7 @@ import server/listener
 import ./checkpoints
 import ./descent { LearningRate }
 import ./hub { Hub }
+import ./readings
 import ./talk { Access }
 import ./timeouts { Policy }
 import ./tokens
@@ -67,21 +68,40 @@ fn read_policy(options: Options, worker_count: Size) -> Policy? {
   Policy { timeout: Duration.from_seconds(seconds), min_workers }
 }
 
+// An allocation is rounded up, and each open gradient has some bookkeeping beside its values.
+fn copy_size(parameters: VectorSize) -> Int {
+  values_size = 4 * parameters
+  values_size + values_size / 8 + 128
+}
+
 // This is settled at the start. If pushes were refused once memory ran short, the fast workers'
-// gradients could leave no room for the slow one's, which are what frees them.
-fn check_memory(options: Options, worker_count: Size) {
+// gradients could leave no room for the slow one's, which are what frees them. Returns how many
+// bytes training may need.
+fn check_memory(options: Options, worker_count: Size) -> Int {
   // Each worker has up to s + 1 open gradients, and a request in transit takes as much as 3 more.
   // A step holds two versions.
   vector_count = worker_count * (options.staleness + 4) + 2
 
-  // An allocation is rounded up, and each open gradient has some bookkeeping beside its values.
-  values_size = 4 * options.parameters
-  bytes = vector_count.checked_mul(values_size + values_size / 8 + 128)
-  if bytes is some(needed) and config.has_memory_for_growth(needed) { return }
+  bytes = vector_count.checked_mul(copy_size(options.parameters))
+  if bytes is some(needed) and config.has_memory_for_growth(needed) { return needed }
   fail config.invalid(
     "--staleness",
     "there isn't memory for {vector_count} copies of {options.parameters} parameters",
   )
+}
+
+// How many operators' readings may be sent at once. Past the first few, each needs a copy's worth
+// of memory that training doesn't.
+fn room_for_readings(options: Options, training_bytes: Int, max_connections: Int) -> Int {
+  var extra = 0
+  while extra < max_connections
+      and config.has_memory_for_growth(
+        training_bytes + (extra + 1) * copy_size(options.parameters)
+      ) {
+    extra += 1
+  }
+
+  readings.least_room + extra
 }
 
 // A live worker that couldn't connect would hold the others back for good.
@@ -149,8 +169,10 @@ pub fn run(listener_options: listener.Options) {
   access = read_access()
   worker_names = access.workers.names()
   policy = read_policy(options, worker_names.size)
-  check_memory(options, worker_names.size)
-  check_connections(access, listener_options.effective_max_connections())
+  training_bytes = check_memory(options, worker_names.size)
+  max_connections = listener_options.effective_max_connections()
+  check_connections(access, max_connections)
+  reading_room = room_for_readings(options, training_bytes, max_connections)
 
   folder = io.Folder.open_or_create(options.checkpoints.path())
   _lock = folder.lock(0s) catch io.Error { reason: :busy, .. } {
@@ -169,7 +191,7 @@ pub fn run(listener_options: listener.Options) {
       options.listen.port,
       listener_options,
       port => Console.line("listening on {options.listen.line_with_port(port)}"),
-      connection => talk.handle_connection(edit connection, access, folder),
+      connection => talk.handle_connection(edit connection, access, folder, reading_room),
       talk.send_goodbye,
       background: () => if policy is some(chosen) { watchdog.run(chosen) },
     )

@@ -6,9 +6,10 @@ import ./checkpoints
 import ./hub { Health, Hub, Status, Visit }
 import ./progress
 import ./protocol
+import ./readings
 import ./refusal { Refusal }
 import ./training { Name }
-import ./vectors { Format }
+import ./vectors
 
 // The reply is a refusal, or it comes from doing what the latest request asked.
 spec fn answers_request(reply: [u8]) -> Bool {
@@ -24,7 +25,12 @@ spec fn answers_request(reply: [u8]) -> Bool {
     }
 }
 
-pub fn serve(edit connection: listener.Connection, operator: Str, folder: io.Folder) {
+pub fn serve(
+  edit connection: listener.Connection,
+  operator: Str,
+  folder: io.Folder,
+  reading_room: Int,
+) {
   // An operator can't act as a worker.
   claim never uses Hub except [
     Hub.begin_visit,
@@ -59,7 +65,7 @@ pub fn serve(edit connection: listener.Connection, operator: Str, folder: io.Fol
       :remove(worker) => remove(worker, operator)
       :checkpoint => take_checkpoint(edit connection, folder, operator)
       :parameters(format) => {
-        send_parameters(edit connection, format)
+        readings.send_in_turn(edit connection, format, reading_room)
         continue
       }
     } catch Refusal(reason) {
@@ -121,22 +127,6 @@ fn take_checkpoint(edit connection: listener.Connection, folder: io.Folder, oper
 
   logging.info("checkpoint saved", [("version", "{version.number}"), ("operator", "{operator}")])
   "OK {version.number}\n"
-}
-
-fn send_parameters(edit connection: listener.Connection, format: Format) {
-  connection.flush()  // Earlier replies don't wait for memory.
-  size = Hub.version().parameters.size
-  connection.reserve_memory(size * format.width)
-
-  (number, bytes) = encode_newest(format)
-  connection.send("OK {number} {bytes.size}\n")
-  connection.send(bytes)
-}
-
-// The version is let go of here, so that a slow reader doesn't hold it as well as its bytes.
-fn encode_newest(format: Format) -> (Int, List<u8>) {
-  version = Hub.version()
-  (version.number, vectors.encode(version.parameters.value, format) else fail Refusal.overflow)
 }
 
 fn status_reply(status: Status) -> Text {

@@ -45,12 +45,13 @@ pub fn handle_connection(
   edit connection: listener.Connection,
   access: Access,
   checkpoint_folder: io.Folder,
+  reading_room: Int,
 ) {
   // Only a worker's own token lets a connection act under its name.
   claim before workers.serve(_, name) { is_signed_in(name, access.workers) }
 
   // Only an operator's token lets it watch, remove or checkpoint.
-  claim before operators.serve(_, name, _) { is_signed_in(name, access.operators) }
+  claim before operators.serve(_, name, _, _) { is_signed_in(name, access.operators) }
   claim never uses hub.Hub except [workers.serve, operators.serve]
   claim never uses files except [operators.serve]
 
@@ -73,7 +74,7 @@ pub fn handle_connection(
     }
     :operator(token) => {
       name = sign_in(edit connection, token, access.operators) else return
-      operators.serve(edit connection, name, checkpoint_folder)
+      operators.serve(edit connection, name, checkpoint_folder, reading_room)
     }
   }
 }

@@ -1,0 +1,97 @@
+#!/usr/bin/env python3
+"""Reads large parameters from the built server while it trains, with and without memory to spare."""
+import contextlib
+import shutil
+import struct
+import sys
+import threading
+import time
+from concurrent.futures import ThreadPoolExecutor
+
+sys.dont_write_bytecode = True
+from support.harness import join, server, sign_in_operator
+from support.setting import SLACK, Setting
+
+PIECE = 1 << 19
+
+
+def expect_bytes(reader, version, size):
+    """Each parameter is -v in version v."""
+    assert reader.stream.read(size) == struct.pack("<f", -version) * (size // 4)
+
+
+def expect_reading(reader):
+    expect_bytes(reader, *reader.request("PARAMETERS f32"))
+
+
+def a_paused_reading_keeps_its_version():
+    options = "--parameters 8000000 --staleness 1 --learning-rate 1"
+    with server(["a", "b"], options) as operator:
+        workers = [join("a"), join("b")]
+        assert operator.request("PARAMETERS f32") == [0, 32_000_000]
+        ones = struct.pack("<f", 1) * 8_000_000
+        for clock in range(3):
+            for worker in workers:
+                assert worker.request(f"PUSH {clock} 1 f32 {len(ones)}", ones) == [clock + 1]
+        expect_bytes(operator, 0, 32_000_000)
+        assert operator.request("PARAMETERS f32") == [3, 32_000_000]
+        expect_bytes(operator, 3, 32_000_000)
+
+
+def readings_do_not_take_turns_while_there_is_memory(setting):
+    with server(setting.names, setting.options, 3 * setting.edge):
+        readers = [sign_in_operator() for _ in range(8)]
+        replies = [reader.request("PARAMETERS f32") for reader in readers]
+        time.sleep(6)
+        for reader, reply in zip(readers, replies):
+            expect_bytes(reader, *reply)
+
+
+def everyone_reads_at_once_while_training(setting):
+    def keep_reading(operator):
+        for _ in range(4):
+            expect_reading(operator)
+
+    with ThreadPoolExecutor(8) as pool:
+        with server(setting.names, setting.options, setting.edge + SLACK):
+            readers = [pool.submit(keep_reading, sign_in_operator()) for _ in range(8)]
+            worker = join(setting.names[0])
+            for _ in range(4):
+                setting.train(worker, 1)
+                expect_reading(worker)
+            for reader in readers:
+                reader.result(60)
+
+
+def slow_readings_leave_training_its_memory(setting, reader_count):
+    """Each reads just fast enough not to be ended, and together they ask for all of the memory."""
+    is_over = threading.Event()
+
+    def read_slowly(operator):
+        with contextlib.suppress(ConnectionError):  # The server stops before most have had a turn.
+            operator.stream.write(b"PARAMETERS f32\n")
+            operator.stream.flush()
+            while operator.stream.read(PIECE) and not is_over.wait(1):
+                pass
+        operator.stream.close()
+
+    with ThreadPoolExecutor(reader_count) as pool:
+        with server(setting.names, setting.options, setting.edge + SLACK) as operator:
+            for _ in range(reader_count):
+                pool.submit(read_slowly, sign_in_operator())
+            time.sleep(1)
+            slow, *fast = [join(name) for name in setting.names]
+            for worker in fast:
+                setting.train(worker, setting.staleness + 1)
+            setting.train(slow, 1)
+            assert operator.request("CHECKPOINT") == [1]
+            is_over.set()
+    shutil.rmtree("saved")
+
+
+tightest = Setting(workers=1, staleness=0, parameters=1 << 22)
+a_paused_reading_keeps_its_version()
+readings_do_not_take_turns_while_there_is_memory(tightest)
+everyone_reads_at_once_while_training(tightest)
+slow_readings_leave_training_its_memory(tightest, 12)
+slow_readings_leave_training_its_memory(Setting(workers=2, staleness=8, parameters=1 << 22), 45)
