@@ -26,6 +26,11 @@ def expect_pull(worker, clock, format, version, payload):
     assert worker.stream.read(len(payload)) == payload
 
 
+def expect_reading(reader, format, version, payload):
+    assert reader.request(f"PARAMETERS {format}") == [version, len(payload)]
+    assert reader.stream.read(len(payload)) == payload
+
+
 def largest_model():
     options = f"--parameters {MAX_PARAMETERS} --staleness 0 --learning-rate 0.5 --initial initial"
     pathlib.Path("initial").write_bytes(filled(1, "f"))
@@ -35,6 +40,9 @@ def largest_model():
         waiting = pool.submit(expect_pull, a, 1, "f16", 1, filled(-1, "e"))
         push(b, 0, "f16", filled(6, "e"))
         waiting.result()
+        for reader in [operator, b]:
+            expect_reading(reader, "f32", 1, filled(-1, "f"))
+            expect_reading(reader, "f16", 1, filled(-1, "e"))
         assert operator.request("CHECKPOINT") == [1]
 
     with server(["a", "b"], options):

@@ -2,6 +2,7 @@
 """Reads large parameters from the built server while it trains, with and without memory to spare."""
 import contextlib
 import shutil
+import socket
 import struct
 import sys
 import threading
@@ -13,6 +14,8 @@ from support.harness import join, server, sign_in_operator
 from support.setting import SLACK, Setting
 
 PIECE = 1 << 19
+
+socket.setdefaulttimeout(90)
 
 
 def expect_bytes(reader, version, size):
@@ -89,8 +92,20 @@ def slow_readings_leave_training_its_memory(setting, reader_count):
     shutil.rmtree("saved")
 
 
+def making_way_loses_none_of_a_reading():
+    """The system takes the whole reply, so the connection is between requests. There's room for 32."""
+    options = "--parameters 65536 --staleness 0 --learning-rate 1"
+    with server(["a"], options, memory=16 << 20) as reader:
+        assert reader.request("PARAMETERS f32") == [0, 4 * 65_536]
+        polls = [sign_in_operator() for _ in range(31)]
+        time.sleep(12)
+        polls += [sign_in_operator() for _ in range(31)]
+        assert reader.stream.read() == bytes(4 * 65_536)  # This reads until it's closed.
+
+
 tightest = Setting(workers=1, staleness=0, parameters=1 << 22)
 a_paused_reading_keeps_its_version()
+making_way_loses_none_of_a_reading()
 readings_do_not_take_turns_while_there_is_memory(tightest)
 everyone_reads_at_once_while_training(tightest)
 slow_readings_leave_training_its_memory(tightest, 12)

@@ -30,6 +30,7 @@ def begin_push(worker, share):
 for begin_transfer in [
     lambda worker: worker.request(f"PULL {worker.clock} f32"),
     lambda worker: worker.request(f"PULL {worker.clock} f16"),
+    lambda worker: worker.request("PARAMETERS f32"),
     lambda worker: begin_push(worker, 0.01),
     lambda worker: begin_push(worker, 0.9),
 ]:
