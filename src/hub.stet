@@ -233,6 +233,19 @@ fn State.pull(self, session: Session, clock: Int) -> Version fails Refusal {
 
 // A worker that names no clock is still held to the bound, at the clock that it has.
 fn State.newest_for(self, session: Session) -> Version fails Refusal {
+  claim succeeds == any worker in @training.workers { @may_go_on(session, worker.clock) }
+  claim if succeeds { identical(result, @training.version) }
+
+  // Whatever refuses an ALIVE refuses this too, for the same reason.
+  claim if @check_live(session) fails reason { fails refusal and refusal == reason }
+
+  // Naming no clock doesn't get a worker past the bound.
+  claim every reader in @training.workers {
+    every other in @training.workers {
+      if reader.name == session.name and reader.clock > other.clock + @training.staleness { fails }
+    }
+  }
+
   @check_session(session)
   index = @training.locate(session.name)
   @training.pull(session.name, @training.workers[index].clock)

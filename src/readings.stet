@@ -17,6 +17,23 @@ const last_place_write_timeout = 3s
 
 // `room` is how many readings may be sent at once.
 pub fn send_in_turn(edit connection: listener.Connection, format: Format, room: Int) {
+  // It sends the number and the parameters of one version from the hub, and nothing else.
+  claim before listener.Connection.send(_, bytes) {
+    last Hub.version returned version
+      and if listener.Connection.send.calls.size == 0 {
+        bytes == "OK {version.number} {version.parameters.size * format.width}\n".bytes
+      } else {
+        vectors.holds_rounded(bytes, format, version.parameters.value)
+      }
+  }
+
+  claim before Hub.version { listener.Connection.send never called }
+  claim if succeeds { listener.Connection.send.calls.size == 2 }
+
+  // It changes nothing.
+  claim never uses Hub except [Hub.version]
+  claim never uses files
+
   all_but_last = slots.Limit { name: "readings but the last", max_per_key: room - 1 }
   connection.flush()  // Earlier replies don't wait for this one.
   slots.run_when_free("readings", () => room, max_wait, () => {

@@ -25,7 +25,7 @@ spec fn is_in_request() -> Bool {
 }
 
 pub fn serve(edit connection: listener.Connection, name: Name) {
-  // Each pull, push and ALIVE is the request that was just parsed, and is made as this worker.
+  // Each request that's carried out is the one that was just parsed, and is made as this worker.
   claim before pull(_, session, clock, format, _) {
     last Hub.join(joined) returned welcome
       and joined == name
@@ -49,9 +49,17 @@ pub fn serve(edit connection: listener.Connection, name: Name) {
       and last protocol.parse_worker_request(_) returned some(:alive)
   }
 
+  claim before send_parameters(_, session, format, _) {
+    last Hub.join returned welcome
+      and session == welcome.session
+      and last protocol.parse_worker_request(_) returned some(:parameters(asked_format))
+      and format == asked_format
+  }
+
   // It joins once, so a connection that was replaced can't take its place back.
   claim Hub.join.calls.size <= 1
   claim never uses Hub.pull except [pull]
+  claim never uses Hub.newest_for except [send_parameters]
   claim never uses Hub.push except [push]
 
   // Nothing else can reply, so an "OK" always comes from a request that succeeded.
@@ -179,6 +187,23 @@ fn send_parameters(
   format: Format,
   size: Size,
 ) {
+  // It sends the number and the parameters of one version that the hub granted, and nothing else.
+  claim before listener.Connection.send(_, bytes) {
+    last Hub.newest_for(asker) returned version
+      and asker == session
+      and if listener.Connection.send.calls.size == 0 {
+        bytes == "OK {version.number} {version.parameters.size * format.width}\n".bytes
+      } else {
+        vectors.holds_rounded(bytes, format, version.parameters.value)
+      }
+  }
+
+  claim Hub.newest_for.calls.size <= 1
+  claim if succeeds { listener.Connection.send.calls.size == 2 }
+
+  // It calls nothing that could change training, or that waits for other workers.
+  claim never uses Hub except [Hub.newest_for, Hub.is_latest]
+
   connection.flush()  // Earlier replies don't wait for memory.
   connection.reserve_memory(size * format.width)
   send_version(edit connection, session, Hub.newest_for(session), format)
