@@ -4,7 +4,8 @@
 - May a worker that's more than s clocks ahead read the parameters, just to score them? The ticket
   for PARAMETERS says that it names no clock and doesn't wait, but SPEC.md says that no such worker
   receives parameters (rule 1), and the server can't tell scoring from training. So for now it gets
-  `ERR too_far_ahead` at once. With s = 0, that's from a worker's push until the last of the others'.
+  `ERR too_far_ahead` at once. With s = 0, that's from a worker's push until the last of the
+  others'.
 
 ## Rules that must always hold
 1. No worker receives parameters while its clock is more than the slowest live worker's clock plus
@@ -26,8 +27,8 @@
 11. A time-out never drops a gradient that got `OK`.
 12. A worker that meets the conditions for a time-out (README.md) times out within a second, even if
     no further request arrives from anyone.
-13. The bytes of a reply to PARAMETERS are exactly those of the version that it names, even if clocks
-    are applied while they're being sent.
+13. The bytes of a reply to PARAMETERS are exactly those of the version that it names, even if
+    clocks are applied while they're being sent.
 14. Reading the parameters never changes a clock, a gradient or a version.
 
 ## Other rules

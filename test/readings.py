@@ -1,5 +1,5 @@
 #!/usr/bin/env python3
-"""Reads large parameters from the built server while it trains, with and without memory to spare."""
+"""Reads large parameters from the built server as it trains, with and without spare memory."""
 import contextlib
 import shutil
 import socket
@@ -93,7 +93,7 @@ def slow_readings_leave_training_its_memory(setting, reader_count):
 
 
 def making_way_loses_none_of_a_reading():
-    """The system takes the whole reply, so the connection is between requests. There's room for 32."""
+    """There is room for 32 connections. The system takes this whole reply, so it counts as sent."""
     options = "--parameters 65536 --staleness 0 --learning-rate 1"
     with server(["a"], options, memory=16 << 20) as reader:
         assert reader.request("PARAMETERS f32") == [0, 4 * 65_536]
