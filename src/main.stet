@@ -92,13 +92,14 @@ fn check_memory(options: Options, worker_count: Size) -> Int {
 
 // How many operators' readings may be sent at once. Past the first few, each needs a copy's worth
 // of memory that training doesn't.
-fn room_for_readings(options: Options, training_bytes: Int, max_connections: Int) -> Int {
+fn room_for_readings(options: Options, training_bytes: Int) -> Int {
+  // The memory limit can't be read, so this searches for the most copies that fit.
   var extra = 0
-  while extra < max_connections
-      and config.has_memory_for_growth(
-        training_bytes + (extra + 1) * copy_size(options.parameters)
-      ) {
-    extra += 1
+  for bit in reverse 0..32 {
+    tried = extra + (1 << bit)
+    if config.has_memory_for_growth(training_bytes + tried * copy_size(options.parameters)) {
+      extra = tried
+    }
   }
 
   readings.least_room + extra
@@ -170,9 +171,8 @@ pub fn run(listener_options: listener.Options) {
   worker_names = access.workers.names()
   policy = read_policy(options, worker_names.size)
   training_bytes = check_memory(options, worker_names.size)
-  max_connections = listener_options.effective_max_connections()
-  check_connections(access, max_connections)
-  reading_room = room_for_readings(options, training_bytes, max_connections)
+  check_connections(access, listener_options.effective_max_connections())
+  reading_room = room_for_readings(options, training_bytes)
 
   folder = io.Folder.open_or_create(options.checkpoints.path())
   _lock = folder.lock(0s) catch io.Error { reason: :busy, .. } {
