@@ -47,3 +47,70 @@ README.md now names both gaps.
 - An operator's PARAMETERS also takes a checkpoint. No claim says that only CHECKPOINT saves a file.
 - A worker's latest connection takes itself for a replaced one. It can then count as silent during
   a request, and make way for a newcomer. No claim says when a connection may decide that.
+
+## 2027-01-07, at 070fc0a
+
+**One bug was found.** It needs `--worker-timeout`, and a crowd of new connections.
+
+### Bug: a worker times out while its JOIN is waiting at the server
+
+**Input.** There are workers a and b, with `--parameters 16777216 --staleness 0 --learning-rate 1
+--worker-timeout 2`, and no memory limit is set.
+
+1. Both join. a pushes all ones for clock 0, and its `PULL 1 f16` waits.
+2. 30 scripts each loop: connect, sign in as an operator, read `PARAMETERS f16` in full, and close.
+3. b sends ALIVE every half second, and gets `OK`.
+4. Just after an ALIVE, b closes its connection and at once sends its whole JOIN line on a new one,
+   as README.md says to when a connection breaks.
+
+**The right answer** is `OK 0 16777216`, however late, with a's pull still waiting. NOTES.md says
+that a JOIN ends a silence once its whole line has arrived, and rule 10 that a time-out never takes
+a worker that was heard from in time. b was silent for about a millisecond. The listener may keep a
+newcomer waiting, but that wait isn't the worker's silence.
+
+**What it did,** in 3 runs of 6: the JOIN got `OK 1 16777216` after 2.3 to 2.8 seconds, and the log
+had `worker timed out worker="b" clock=0 silence=2`. Version 1 was made from a's gradient alone, so
+b's step is lost, and b got no `timed_out`. With 100 scripts and a time-out of 5 seconds, it
+happened in 1 run of 5. A worker that kept its connection never timed out.
+
+**The same, with no readers** (3 runs of 3). Configure 200 workers, with 2 parameters, s = 0 and
+`--worker-timeout 2`, and have all join. One pushes for clock 0, and its pull for clock 1 waits.
+After 0.3 seconds, send the server SIGSTOP. The other 199 close their connections and send JOIN on
+new ones. After 3 seconds, send SIGCONT. Nobody should time out, but 36 to 75 did. None did with 100
+workers or fewer, or when they sent ALIVE on their old connections.
+
+README.md's proved rule that a worker isn't silent while the server is reading its request doesn't
+cover a JOIN, and doesn't say so.
+
+### What else was tried
+
+All of this was on the built server, and found nothing more:
+
+- 275 drawn sizes of run in the least memory that starts, with up to about 250 workers, either
+  format or both, every gradient open, a removal, checkpoints and a restart.
+- Leaks: 600,000 clocks that each had a waiting pull, and 150,000 takeovers and operators' visits.
+- A time-out and a REMOVE that each apply 55 clocks of 2^24 parameters, beside a healthy worker. The
+  log has all of 10,001 clocks that one REMOVE applies, even through a pipe.
+- A disk whose syncs or renames fail or are slow (by strace), a limit on a file's size, and signals
+  during the largest checkpoint. No confirmed checkpoint was lost.
+- A folder with 1,100,000 checkpoints, or with other programs' files that look like them or like
+  unfinished ones. Paths with links, `..` and odd characters, and `--initial` from a pipe.
+- Standard error closed, full or never read. Strangers who trickle bytes into a full server, workers
+  that read at 30 KB/s, a wrong size on a 256 MB push, odd tokens, and 20,000 drawn losses in STATUS.
+
+### For the owner to decide
+
+These follow from rules in README.md or NOTES.md, so none counts as a bug. Each was seen.
+
+9. **Checkpoints that overlap on a slow disk can disconnect workers.** With 2 workers, s = 0, 2^22
+   parameters and the least memory, two checkpoints that each took 40 seconds made a pull wait for 30
+   and end with `try_later`. So did four in twice that memory. The example worker doesn't try again
+   after that. A PARAMETERS that was due `too_far_ahead` "at once" waited and ended the same way.
+   Should checkpoints leave training's memory alone, as operators' readings do?
+10. **A script that closes its sending side doesn't get its turn.** In the least memory, of two that
+    each sent CHECKPOINT and then half-closed, one got `try_later`. A half-closed connection's pull
+    that has to wait gets no reply at all.
+11. **A slow reader can be taken for a stalled one.** In the last place for readings, an operator who
+    read steadily at 30 KB/s was reset after 4 seconds. At 60 KB/s it got everything.
+12. **Pairs with a space or `;` between them start the server with one worker.** With WORKER_TOKENS
+    as `a:TOKEN b:TOKEN`, all after the first colon is a's token, so neither intended token matches.
