@@ -76,8 +76,16 @@ fn expect_tokens_work(of_worker: Str, of_operator: Str) {
   })
 }
 
-test "a token may be a phrase" with scenarios {
-  expect_tokens_work("correct horse battery staple", token("ann"))
+test "a token may be a phrase, or have colons" with scenarios {
+  text = each("correct horse battery staple", "two words and; more of them", "change:me:aaaaaaaa")
+  expect_tokens_work(text, token("ann"))
+}
+
+test "a token in the JSON form may have a colon after a space" with scenarios {
+  with_server(() => {
+    start([`WORKER_TOKENS={"change me:aaaaaaaa":"a"}`])
+    expect send("a again", "JOIN change me:aaaaaaaa\n") == "OK 0 2\n"
+  })
 }
 
 // The settings take a token of 16 to 16,384 bytes, and a comma or a quote needs their JSON form.
@@ -666,6 +674,18 @@ test "a token of under 16 bytes stops the server from starting" with scenarios {
     expect outcome.stdout == ""
     expect outcome.stderr.contains(setting) and outcome.stderr.contains("16 bytes")
     for half in ["ann", "4821", "0123456789abcde"] { expect not outcome.stderr.contains(half) }
+  })
+}
+
+test "pairs with no comma between them stop the server from starting" with scenarios {
+  scenarios.run(main, autostart: false, settings: [worker_tokens, operator_tokens], () => {
+    setting = each("WORKER_TOKENS", "OPERATOR_TOKENS")
+    pairs = "a:change-me-aaaaaaaa{each(" ", ";", "; ")}b:change-me-bbbbbbbb"
+    outcome = run_command("{setting}='{pairs}' {arguments} --staleness 1")
+    expect outcome.exit_code == 2
+    expect outcome.stdout == ""
+    expect outcome.stderr.contains(setting) and outcome.stderr.contains("commas between them")
+    expect not outcome.stderr.contains("change-me")
   })
 }
 
