@@ -2,7 +2,7 @@
 import json
 import shlex
 import server/scenarios { start_command }
-import ./clients { arguments, send }
+import ./clients { arguments, operator_tokens, send, worker_tokens }
 import ./main
 
 // Some of these mean something in a setting, and some take several bytes.
@@ -74,5 +74,61 @@ test "the server starts exactly when every token has 16 bytes" (workers: Role, o
         expect not server.stderr().contains(secret)
       }
     }
+  })
+}
+
+// ## Pairs that run together
+
+table Piece | text: Str {
+  word      | "word"
+  colon     | ":"
+  space     | " "
+  semicolon | ";"
+}
+
+type Pieces = List<Piece> where it.size <= 4
+
+table Joint | text: Str {
+  comma     | ","
+  space     | " "
+  spaces    | "  "
+  semicolon | ";"
+  both      | "; "
+  tab       | "\t"
+  new_line  | "\n"
+}
+
+// Each pair has what's typed before it, unless it's the first, and the middle of its token.
+type TypedPairs = List<(Joint, Pieces)> where 1 <= it.size <= 3
+
+fn reads_as_two_pairs(pieces: [Piece]) -> Bool {
+  first_gap = pieces.find_where(piece => piece is :space | :semicolon) else return false
+  pieces[first_gap..].has(:colon)
+}
+
+test "a list of pairs is refused, or lets in everyone on it" (pairs: TypedPairs, of_workers: Bool)
+    with scenarios {
+  scenarios.run(main.main, autostart: false, settings: [worker_tokens, operator_tokens], () => {
+    var list = "", tokens = List<Text>()
+    for index, (joint, pieces) in pairs {
+      token = "change-me-{pieces.map(piece => piece.text).join("")}-number-{index}"
+      list.add("{if index == 0 { "" } else { joint.text }}name-{index}:{token}")
+      tokens.push(token)
+    }
+
+    setting = if of_workers { "WORKER_TOKENS" } else { "OPERATOR_TOKENS" }
+    server = start_command("{setting}={shlex.quote(list)} {arguments} --staleness 0")
+    if server.wait_for_exit(1s) is some(exit_code) {
+      expect exit_code == 2
+      expect server.stderr().contains(setting) and server.stderr().contains("commas")
+      expect not server.stderr().contains("change-me")
+    } else {
+      greeting = if of_workers { "JOIN" } else { "OPERATOR" }
+      for token in tokens { expect send(token, "{greeting} {token}\n").starts_with("OK") }
+    }
+
+    is_clear = pairs[1..].all(((joint, _)) => joint is :comma)
+      and not pairs.any(((_, pieces)) => reads_as_two_pairs(pieces))
+    expect (server.exit_code() is none) == is_clear
   })
 }
