@@ -89,13 +89,15 @@ test "a token in the JSON form may have a colon after a space" with scenarios {
 }
 
 // The settings take a token of 16 to 16,384 bytes, and a comma or a quote needs their JSON form.
+// So does a colon after a space or a semicolon.
 test "a token of any allowed size and any characters signs in" with scenarios {
+  printable = List.filled_by(95, i => "{Char(u8(32 + i))}").join("")
   text = each(
     "x".repeat(14),
     "x".repeat(16_382),
     "two  spaces here",
     "é€😀\u{a0}€",
-    List.filled_by(95, i => "{Char(u8(32 + i))}").join("").replace(",", "").replace("\"", ""),
+    ":" + printable.replace(",", "").replace("\"", "").replace(":", ""),
   )
   expect_tokens_work("w{text}w", "o{text}o")
 }
