@@ -1,5 +1,6 @@
 // What a restart finds, whatever has happened to the server and its folder. There's one worker, s
 // is 0 and the rate is 1.
+import file_details
 import io
 import server/scenarios { checkpoint, close, kill, main_host, set_disk_fault, start, write_bytes }
 import ./clients { arguments, join, operator_tokens, pull, push, send, token }
@@ -56,5 +57,88 @@ test "a checkpoint is refused while the folder isn't in its place" with scenario
     expect take_checkpoint() == "OK 2\n"
     kill()
     expect resume() == "OK 2 8 [-2, -4]"
+  })
+}
+
+// ## Drawn steps
+
+// Where the server's folder is. Unless it's at home, it has been renamed.
+table Place | is_found: Bool {
+  home      | true
+  linked    | true  // A link to it has its old name.
+  gone      | false
+  replaced  | false  // So has an empty folder.
+  blocked   | false  // So has a file.
+}
+
+type Step = train | checkpoint | move(Place) | move_while_saving(Place) | crash
+
+type Steps = List<Step> where it.size <= 12
+
+// `saved` is the newest version in the server's folder, whether or not it was confirmed.
+type Run { place: Place = :home, version: Int = 0, saved: Int = 0 }
+
+fn Run.move(edit self, to: Place) {
+  if @place is :linked | :replaced | :blocked { remove("saved") }
+  if @place is not :home { rename("archive", "saved") }
+  if to is not :home { rename("saved", "archive") }
+  match to {
+    :home | :gone => {}
+    :linked => main_host().run_function(() => file_details.make_symlink("archive", "saved"))
+    :replaced => make_folder("saved")
+    :blocked => main_host().write_file("saved", "")
+  }
+
+  @place = to
+}
+
+// A checkpoint is confirmed exactly when it's in the place where a restart would look.
+fn Run.expect_reply(self, reply: Str, began_in_place: Bool) {
+  if began_in_place and @place.is_found {
+    expect reply == "OK {@version}\n"
+    expect names_in("saved").has("version-{@version}.checkpoint")
+  } else {
+    expect reply == "ERR not_saved\n"
+  }
+}
+
+fn Run.expect_resumed(edit self, version: Int) {
+  @move(:home)
+  expect resume() == "OK {version} 8 [{-version}, {-2 * version}]"
+  @version = version
+}
+
+fn Run.take_step(edit self, step: Step) {
+  began_in_place = @place.is_found
+  match step {
+    :train => {
+      train(@version)
+      @version += 1
+    }
+    :checkpoint => {
+      @expect_reply(take_checkpoint(), began_in_place)
+      if began_in_place { @saved = @version }
+    }
+    :move(place) => @move(place)
+    :move_while_saving(place) => {
+      set_disk_fault(:slow(5s), optional: true)
+      early_reply = take_checkpoint()
+      @move(place)
+      @expect_reply(early_reply + write_bytes("ann", "", 20s).bytes().utf8_lossy(), began_in_place)
+      set_disk_fault(:ok)
+      if began_in_place { @saved = @version }
+    }
+    :crash => {
+      kill()
+      @expect_resumed(@saved)
+    }
+  }
+}
+
+test "what's confirmed is where a restart looks for it" (steps: Steps) with scenarios {
+  with_lone_worker(() => {
+    var run = Run {}
+    for step in steps { run.take_step(step) }
+    run.take_step(:crash)
   })
 }
