@@ -15,6 +15,7 @@
 3. Encoding a 16-bit value to 32 bits and back returns the same bits, unless it's a NaN.
 4. Removing a dead worker never lowers the slowest clock, and nor does a worker that comes back.
 5. A checkpoint that was confirmed survives a crash, and gives back exactly the parameters it took.
+   When it's confirmed, it's where a restart looks.
 6. Only a worker can push under its name, and only an operator can watch, remove or checkpoint.
 7. Connections that are left silent between requests never keep a configured worker or operator out
    for more than about 5 seconds.
@@ -55,8 +56,9 @@
   again.
 - A checkpoint is only taken when an operator asks, and not at shutdown. None is ever deleted,
   but a start removes the hidden file that's left if a crash interrupts one.
-- The folder of checkpoints is opened once. If it's moved while the server runs, later checkpoints
-  go with it, and a restart only looks in the place that it's given.
+- The folder of checkpoints is opened once. While `--checkpoints` doesn't lead to it, by its name or
+  by a link, nothing is saved and training goes on. If it's moved during a save, that checkpoint
+  goes with it, and gets `not_saved`.
 - The server won't start if the newest checkpoint is damaged or has another number of parameters, or
   if another server is using the folder.
 - It won't start unless workers × (s + 4) + 2 copies of the parameters fit in 70% of its memory

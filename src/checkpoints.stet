@@ -14,6 +14,18 @@ const magic = "SSP1"
 const checksum_end = 8
 const header_size = 16
 
+// The folder that the server opened and locked, and the path at which a restart will look for it.
+pub data Store { folder: io.Folder, path: Path }
+
+// The path no longer leads to the folder.
+pub data Moved {}
+
+Moved is Shown {
+  fn text(self) -> LogLine {
+    "--checkpoints no longer leads to the folder that the server started with"
+  }
+}
+
 fn file_name(number: Int) -> Text { "version-{number}.checkpoint" }
 
 // Returns none for any name that `file_name` doesn't make.
@@ -69,18 +81,38 @@ pub proof fn reads_back(version: Version) {
   }
 }
 
-// The checkpoint is safely on the disk once this returns.
-pub fn save(folder: io.Folder, version: Version) {
+// Once this returns, the checkpoint is safely on the disk, where a restart will find it.
+pub fn save(store: Store, version: Version) {
   claim if succeeds {
     any io.Folder.save(_, name, file, _, is_durable) returned _ {
       name == file_name(version.number) and holds(file, version) and is_durable
     }
   }
 
-  claim never uses files except [io.Folder.save]
+  claim if succeeds {
+    after io.Folder.save(_, _, _, _, _) returned _ { was_in_place() }
+  }
+
+  claim never uses files except [io.Folder.save, files.read]
 
   file = encode(version) else fail Refusal.overflow
-  folder.save(file_name(version.number), file)
+  check_in_place(store)
+  store.folder.save(file_name(version.number), file)
+  check_in_place(store)  // It may have been moved during the save.
+}
+
+// What's at the path has been looked up, and it's the open folder.
+spec fn was_in_place() -> Bool {
+  last io.stat returned some(found)
+    and last io.Folder.stat returned some(opened)
+    and found.device == opened.device
+    and found.inode == opened.inode
+}
+
+fn check_in_place(store: Store) {
+  found = io.stat(store.path) else fail Moved {}
+  opened = store.folder.stat() else fail Moved {}
+  if not found.is_same_file(opened) { fail Moved {} }
 }
 
 // It's for the operator to fall back on an earlier checkpoint, so a damaged one is a failure.

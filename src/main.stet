@@ -185,13 +185,14 @@ pub fn run(listener_options: listener.Options) {
   }
 
   training = start_training(options, first_version(options, folder), worker_names)
+  store = checkpoints.Store { folder, path: options.checkpoints.path() }
   with Hub = hub.State.new(training, Clock.monotonic()) {
     has_listened = listener.serve(
       options.listen.host,
       options.listen.port,
       listener_options,
       port => Console.line("listening on {options.listen.line_with_port(port)}"),
-      connection => talk.handle_connection(edit connection, access, folder, reading_room),
+      connection => talk.handle_connection(edit connection, access, store, reading_room),
       talk.send_goodbye,
       background: () => if policy is some(chosen) { watchdog.run(chosen) },
     )

@@ -1,8 +1,7 @@
 // Serves an operator who has signed in.
-import io
 import logging
 import server/listener
-import ./checkpoints
+import ./checkpoints { Store }
 import ./hub { Health, Hub, Status, Visit }
 import ./progress
 import ./protocol
@@ -25,12 +24,7 @@ spec fn answers_request(reply: [u8]) -> Bool {
     }
 }
 
-pub fn serve(
-  edit connection: listener.Connection,
-  operator: Str,
-  folder: io.Folder,
-  reading_room: Int,
-) {
+pub fn serve(edit connection: listener.Connection, operator: Str, store: Store, reading_room: Int) {
   // An operator can't act as a worker.
   claim never uses Hub except [
     Hub.begin_visit,
@@ -63,7 +57,7 @@ pub fn serve(
       :status => status_reply(Hub.status())
       :health => health_reply(Hub.health(Clock.monotonic()))
       :remove(worker) => remove(worker, operator)
-      :checkpoint => take_checkpoint(edit connection, folder, operator)
+      :checkpoint => take_checkpoint(edit connection, store, operator)
       :parameters(format) => {
         readings.send_in_turn(edit connection, format, reading_room)
         continue
@@ -104,7 +98,7 @@ fn remove(worker: Name, operator: Str) -> Text {
   "OK\n"
 }
 
-fn take_checkpoint(edit connection: listener.Connection, folder: io.Folder, operator: Str) -> Text {
+fn take_checkpoint(edit connection: listener.Connection, store: Store, operator: Str) -> Text {
   // The version that's confirmed is the one that was taken from the hub, and it has been saved.
   claim if succeeds {
     last Hub.version returned version
@@ -120,7 +114,8 @@ fn take_checkpoint(edit connection: listener.Connection, folder: io.Folder, oper
   connection.reserve_memory(3 * 4 * size)
 
   version = Hub.version()
-  checkpoints.save(folder, version) catch io.Error(failure) {
+  checkpoints.save(store, version) catch failure {
+    if failure is Refusal(reason) { fail reason }
     logging.error("checkpoint failed", [("reason", "{failure}")])
     fail Refusal.not_saved
   }

@@ -2,6 +2,7 @@
 import io
 import server/listener
 import server/scenarios { wait, write_bytes }
+import ./checkpoints { Store }
 import ./clients { send }
 import ./hub
 import ./operators
@@ -12,13 +13,14 @@ import ./training { Training, Version }
 fn tight_main() -> u8 {
   version = Version { number: 0, parameters: Frozen.of(List.filled(100_000, F32(0))) }
   folder = io.Folder.open_or_create("saved") catch e { panic("{e}") }
+  store = Store { folder, path: "saved" }
   with Hub = hub.State.new(Training.new(version, 0, 1.0), Clock.monotonic()) {
     _ = listener.serve(
       "127.0.0.1",
       8090,
       talk.options,
       _ => {},
-      connection => operators.serve(edit connection, "ann", folder, least_room),
+      connection => operators.serve(edit connection, "ann", store, least_room),
       talk.send_goodbye,
     )
   }

@@ -1,10 +1,10 @@
 // Handles a new connection: it checks who is calling, and hands over to the loop for that role.
-import io
 import net
 import tasks
 import server/auth_throttle
 import server/config
 import server/listener
+import ./checkpoints { Store }
 import ./operators
 import ./protocol
 import ./training { Name }
@@ -44,7 +44,7 @@ spec fn keeps_place_while_latest(connection: listener.Connection) -> Bool {
 pub fn handle_connection(
   edit connection: listener.Connection,
   access: Access,
-  checkpoint_folder: io.Folder,
+  store: Store,
   reading_room: Int,
 ) {
   // Only a worker's own token lets a connection act under its name.
@@ -74,7 +74,7 @@ pub fn handle_connection(
     }
     :operator(token) => {
       name = sign_in(edit connection, token, access.operators) else return
-      operators.serve(edit connection, name, checkpoint_folder, reading_room)
+      operators.serve(edit connection, name, store, reading_room)
     }
   }
 }
