@@ -3,6 +3,7 @@ import contextlib
 import os
 import pathlib
 import resource
+import shutil
 import subprocess
 import sys
 
@@ -20,7 +21,17 @@ def token_list(names):
     return ",".join(f"{name}:{token(name)}" for name in names)
 
 
-def start(workers, options, memory=None, files=None, operators=("ann",)):
+def slow_disk(seconds, calls="fsync,fdatasync"):
+    """Returns a wrapper for `start`, under which each of those system calls takes that long."""
+    if not shutil.which("strace"):
+        pathlib.Path(os.environ["SKIP_FILE"]).write_text("it takes strace to slow the disk down")
+        sys.exit(0)
+    os.makedirs("saved", exist_ok=True)  # The server would wait for the disk to make it.
+    delay = f"inject={calls}:delay_enter={int(seconds * 1e6)}"
+    return f"strace -D -f --seccomp-bpf -o /dev/null -e trace={calls} -e {delay}".split()
+
+
+def start(workers, options, memory=None, files=None, operators=("ann",), wrapper=()):
     """Starts the server, which logs to server.log, with limits on its bytes and its open files."""
 
     def limit_files():
@@ -34,7 +45,7 @@ def start(workers, options, memory=None, files=None, operators=("ann",)):
     arguments = f"--listen {HOST}:{PORT} --checkpoints saved {options}".split()
     with open("server.log", "w") as log:
         return subprocess.Popen(
-            [os.environ["PROGRAM"], *arguments],
+            [*wrapper, os.environ["PROGRAM"], *arguments],
             env=environment,
             stdout=subprocess.PIPE,
             stderr=log,
@@ -56,14 +67,14 @@ def refusal(workers, options, **limits):
 
 
 @contextlib.contextmanager
-def server(workers, options, memory=None, files=None, operators=("ann",)):
+def server(workers, options, memory=None, files=None, operators=("ann",), wrapper=()):
     """Runs the server for the length of a `with`, and gives it the first operator's connection."""
-    process = start(workers, options, memory, files, operators)
+    process = start(workers, options, memory, files, operators, wrapper)
     try:
         assert process.stdout.readline().startswith(b"listening"), "the server didn't start"
         yield sign_in_operator(operators[0])
         process.terminate()
-        assert process.wait(30) == 0, "the server didn't stop cleanly"
+        assert process.wait(60) == 0, "the server didn't stop cleanly"
     except BaseException:
         sys.stderr.write(pathlib.Path("server.log").read_text()[-2000:])
         raise
