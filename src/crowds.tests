@@ -111,6 +111,30 @@ test "a request that races a newcomer is answered, or else isn't carried out" wi
   })
 }
 
+type CheckpointCount = Int where 1 <= it <= 2 * room
+
+test "however many checkpoints wait for the disk, workers get in and are answered at once" (
+  count: CheckpointCount,
+  hangs: Bool,
+) with scenarios {
+  with_small_server(() => {
+    set_disk_fault(if hangs { :stalled("saved") } else { :slow(20s) })
+    for index in 0..count {
+      if sign_in("checkpoint {index}", :operator_ann) {
+        expect send("checkpoint {index}", "CHECKPOINT\n") is "" | "ERR try_later\n"
+      }
+    }
+
+    wait(3s)
+    for person in [Person.worker_a, :worker_b] { expect sign_in(person.name, person) }
+    expect sign_in("takeover", :worker_a)
+    for connection in ["takeover", "worker_b"] {
+      expect clients.pull(connection, 0) == "OK 0 8 [0, 0]"
+      expect clients.push(connection, 0, [2.0, 4.0]) == "OK 1\n"
+    }
+  })
+}
+
 // ## Drawn steps
 
 type Slot = Int where 0 <= it < room

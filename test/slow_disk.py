@@ -1,13 +1,14 @@
 #!/usr/bin/env python3
 """Takes checkpoints on a slow disk, with the least memory allowed. No worker may notice."""
 import shutil
+import socket
 import struct
 import sys
 import time
 from concurrent.futures import ThreadPoolExecutor
 
 sys.dont_write_bytecode = True
-from support.harness import join, server, sign_in_operator, slow_disk
+from support.harness import join, kill, server, sign_in_operator, slow_disk, start
 from support.setting import SLACK, Setting
 from worker import Refused
 
@@ -37,5 +38,37 @@ def two_checkpoints_overlap(sync_seconds):
     shutil.rmtree("saved")
 
 
+def training_never_waits_for_the_disk(setting, checkpoint_count, calls):
+    """The disk hangs in those calls. Training uses all of its memory, and so do the readings."""
+    disk = slow_disk(60, calls)
+    process = start(setting.names, setting.options, setting.edge + SLACK, wrapper=disk)
+    with ThreadPoolExecutor(len(setting.names)) as pool:
+        try:
+            assert process.stdout.readline().startswith(b"listening")
+            slow, *fast = [join(name) for name in setting.names]
+            operators = []
+            for request in [b"CHECKPOINT\n"] * checkpoint_count + [b"PARAMETERS f32\n"] * 2:
+                operators.append(sign_in_operator())
+                operators[-1].stream.write(request)
+                operators[-1].stream.flush()
+            for worker in fast:
+                setting.train(worker, setting.staleness + 1)
+            for training in [pool.submit(setting.train, worker, 4) for worker in [slow, *fast]]:
+                training.result()
+        finally:
+            kill(process)
+    shutil.rmtree("saved")
+
+
 if __name__ == "__main__":
+    socket.setdefaulttimeout(25)  # This is less than the listener lets a request wait for memory.
+    for workers, staleness, parameters, checkpoint_count, calls in [
+        (1, 0, 1 << 22, 40, "fsync,fdatasync"),
+        (2, 0, (1 << 22) + 1, 1, "fsync,fdatasync"),
+        (3, 2, 1 << 21, 8, "fsync,fdatasync"),
+        (12, 1, 1 << 18, 40, "fsync,fdatasync"),
+        (2, 0, 1 << 22, 2, "pwrite64"),
+    ]:
+        setting = Setting(workers, staleness, parameters)
+        training_never_waits_for_the_disk(setting, checkpoint_count, calls)
     two_checkpoints_overlap(sync_seconds=3)

@@ -2,8 +2,10 @@
 import contextlib
 import os
 import pathlib
+import re
 import resource
 import shutil
+import signal
 import subprocess
 import sys
 
@@ -53,6 +55,17 @@ def start(workers, options, memory=None, files=None, operators=("ann",), wrapper
         )
 
 
+def kill(process):
+    """Under `slow_disk`, a call that's being delayed only ends once strace has gone too."""
+    if process.poll() is None:
+        status = pathlib.Path(f"/proc/{process.pid}/status").read_text()
+        tracer = int(re.search(r"TracerPid:\s*(\d+)", status)[1])
+        if tracer:
+            os.kill(tracer, signal.SIGKILL)
+        process.kill()
+    process.wait()
+
+
 def refusal(workers, options, **limits):
     """Returns the log of a server that won't start with these settings, or None if it does."""
     process = start(workers, options, **limits)
@@ -79,7 +92,7 @@ def server(workers, options, memory=None, files=None, operators=("ann",), wrappe
         sys.stderr.write(pathlib.Path("server.log").read_text()[-2000:])
         raise
     finally:
-        process.kill()
+        kill(process)
 
 
 def health(operator):
