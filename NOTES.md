@@ -1,11 +1,9 @@
 # Notes
 
 ## Open questions about the spec
-- May a worker that's more than s clocks ahead read the parameters, just to score them? The ticket
-  for PARAMETERS says that it names no clock and doesn't wait, but SPEC.md says that no such worker
-  receives parameters (rule 1), and the server can't tell scoring from training. So for now it gets
-  `ERR too_far_ahead` at once. With s = 0, that's from a worker's push until the last of the
-  others'.
+- May package.stet's limit on files be dropped, for a disk that's slow even to rename a file? Under
+  that limit, Stet's runtime stops the whole server for the one rename in each checkpoint, so rule 15
+  has that exception. The limit is kept for now, since it confines the server to its folder.
 
 ## Rules that must always hold
 1. No worker receives parameters while its clock is more than the slowest live worker's clock plus
@@ -31,6 +29,8 @@
 13. The bytes of a reply to PARAMETERS are exactly those of the version that it names, even if
     clocks are applied while they're being sent.
 14. Reading the parameters never changes a clock, a gradient or a version.
+15. Checkpoints never cost a worker its request or its connection, however many are asked for, and
+    no worker waits while one is written or synced.
 
 ## Other rules
 - Every worker that the server is configured with is live from each start, so the first to connect
@@ -74,9 +74,12 @@
   name's tokens count together.
 - The 5 seconds may count from when the later connection signed in. A worker's connection that's
   replaced partway through a push keeps its place until that push ends.
-- When memory is short, a checkpoint or a PARAMETERS waits for its turn, as a large pull or push
-  does, and then takes the newest version. One that can't get any for up to a minute ends with
-  `try_later`. A transfer that stalls may then be ended within seconds.
+- When memory is short, a PARAMETERS waits for its turn, as a large pull or push does, and then
+  takes the newest version. One that can't get any for up to a minute ends with `try_later`. A
+  transfer that stalls may then be ended within seconds.
+- Checkpoints are saved one at a time, and each takes the version that's newest at its turn. One
+  that gets no turn in a minute ends with `try_later`. So does one at once, if others are waiting on
+  all of the connections that there's room for beyond those needed to start.
 - Operators' PARAMETERS never take the memory that's set aside for training. Two are sent at once,
   and one more for each copy of the parameters that fits beyond what's needed to start. Others wait
   for up to a minute, and then end with `try_later`. The one that takes the last place is ended if

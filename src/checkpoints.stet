@@ -1,11 +1,13 @@
-// Saves versions in a folder, and finds the newest again. Each has a file of its own, so saves can
-// overlap and an earlier version stays available.
+// Saves versions in a folder, and finds the newest again. Each has a file of its own, so an earlier
+// version stays available.
 //
 // A file has "SSP1", a CRC-32 of all that follows it, the version's number in 64 bits, and the
 // parameters as 32-bit floats. All numbers are little-endian.
+import cores
 import crc
 import io
 import server/config
+import ./hub { Hub }
 import ./refusal { Refusal }
 import ./training { Version }
 import ./vectors { VectorSize }
@@ -81,12 +83,15 @@ pub proof fn reads_back(version: Version) {
   }
 }
 
-// Once this returns, the checkpoint is safely on the disk, where a restart will find it.
-pub fn save(store: Store, version: Version) {
+// Returns the version's number once it's safely on the disk, where a restart will find it. While it
+// waits for the disk, other tasks run, and all that it holds is the file.
+pub fn save_newest(store: Store) -> Int {
   claim if succeeds {
-    any io.Folder.save(_, name, file, _, is_durable) returned _ {
-      name == file_name(version.number) and holds(file, version) and is_durable
-    }
+    last Hub.version returned version
+      and result == version.number
+      and any io.Folder.save(_, name, file, _, is_durable) returned _ {
+        name == file_name(version.number) and holds(file, version) and is_durable
+      }
   }
 
   claim if succeeds {
@@ -94,11 +99,22 @@ pub fn save(store: Store, version: Version) {
   }
 
   claim never uses files except [io.Folder.save, files.read]
+  claim never uses Hub except [Hub.version]
 
-  file = encode(version) else fail Refusal.overflow
-  check_in_place(store)
-  store.folder.save(file_name(version.number), file)
-  check_in_place(store)  // It may have been moved during the save.
+  (number, file) = encode_newest()
+  cores.without_blocking(() => {
+    check_in_place(store)
+    store.folder.save(file_name(number), file)
+    check_in_place(store)  // It may have been moved during the save.
+  })
+
+  number
+}
+
+// The version is let go of here, so that it isn't kept once training has moved on.
+fn encode_newest() -> (Int, List<u8>) {
+  version = Hub.version()
+  (version.number, encode(version) else fail Refusal.overflow)
 }
 
 // What's at the path has been looked up, and it's the open folder.

@@ -10,6 +10,7 @@ import server/listener
 import ./checkpoints
 import ./descent { LearningRate }
 import ./hub { Hub }
+import ./operators { Room }
 import ./readings
 import ./talk { Access }
 import ./timeouts { Policy }
@@ -79,7 +80,8 @@ fn copy_size(parameters: VectorSize) -> Int {
 // bytes training may need.
 fn check_memory(options: Options, worker_count: Size) -> Int {
   // Each worker has up to s + 1 open gradients, and a request in transit takes as much as 3 more.
-  // A step holds two versions.
+  // A step holds two versions. The slowest worker has no open gradient, which leaves a copy for a
+  // checkpoint's file. Encoding that briefly takes another, but never during a step.
   vector_count = worker_count * (options.staleness + 4) + 2
 
   bytes = vector_count.checked_mul(copy_size(options.parameters))
@@ -105,11 +107,12 @@ fn room_for_readings(options: Options, training_bytes: Int) -> Int {
   readings.least_room + extra
 }
 
-// A live worker that couldn't connect would hold the others back for good.
-fn check_connections(access: Access, room: Int) {
+// A live worker that couldn't connect would hold the others back for good. Returns how many more
+// connections there's room for than are needed.
+fn check_connections(access: Access, room: Int) -> Int {
   // The spare one lets a worker take over from its old connection.
   needed = access.workers.names().size + access.operators.names().size + 1
-  if needed <= room { return }
+  if needed <= room { return room - needed }
   fail config.invalid(
     "WORKER_TOKENS",
     "{needed} connections are needed, and there's only memory or file descriptors for {room}",
@@ -171,8 +174,11 @@ pub fn run(listener_options: listener.Options) {
   worker_names = access.workers.names()
   policy = read_policy(options, worker_names.size)
   training_bytes = check_memory(options, worker_names.size)
-  check_connections(access, listener_options.effective_max_connections())
-  reading_room = room_for_readings(options, training_bytes)
+  spare_connections = check_connections(access, listener_options.effective_max_connections())
+  room = Room {
+    readings: room_for_readings(options, training_bytes),
+    checkpoints: max(spare_connections, 1),
+  }
 
   folder = io.Folder.open_or_create(options.checkpoints.path())
   _lock = folder.lock(0s) catch io.Error { reason: :busy, .. } {
@@ -192,7 +198,7 @@ pub fn run(listener_options: listener.Options) {
       options.listen.port,
       listener_options,
       port => Console.line("listening on {options.listen.line_with_port(port)}"),
-      connection => talk.handle_connection(edit connection, access, store, reading_room),
+      connection => talk.handle_connection(edit connection, access, store, room),
       talk.send_goodbye,
       background: () => if policy is some(chosen) { watchdog.run(chosen) },
     )

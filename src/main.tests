@@ -528,6 +528,24 @@ test "a slow checkpoint doesn't hold back the replies before it" with scenarios 
   })
 }
 
+test "checkpoints take turns, and one that gets none in a minute ends with try_later"
+    with scenarios {
+  with_server(() => {
+    set_disk_fault(:slow(20s))
+    for name in ["first", "second", "third"] {
+      expect send(name, "OPERATOR {token("ann")}\nCHECKPOINT\n") == "OK\n"
+    }
+
+    finish_clock(0, [2.0, 2.0])
+    wait(58s)
+    expect send("first", "") == "OK 0\n"
+    expect write_bytes("third", "", 10ms).bytes().is_empty()
+    wait(2s)
+    expect_last_reply("third", "", "ERR try_later\n")
+    expect write_bytes("second", "", 20s).bytes() == "OK 1\n"
+  })
+}
+
 test "a restart clears away a checkpoint that a crash interrupted" with scenarios {
   with_server(() => {
     expect take_checkpoint() == "OK 0\n"

@@ -1,6 +1,7 @@
 // Serves an operator who has signed in.
 import logging
 import server/listener
+import server/slots
 import ./checkpoints { Store }
 import ./hub { Health, Hub, Status, Visit }
 import ./progress
@@ -10,6 +11,14 @@ import ./refusal { Refusal }
 import ./training { Name }
 import ./vectors
 
+// How much of the server operators may take without getting in the workers' way.
+pub data Room {
+  readings: Int,     // how many may be sent at once
+  checkpoints: Int,  // how many connections may be waiting for one
+}
+
+const max_checkpoint_wait = 60s
+
 // The reply is a refusal, or it comes from doing what the latest request asked.
 spec fn answers_request(reply: [u8]) -> Bool {
   reply.starts_with("ERR ")
@@ -17,14 +26,14 @@ spec fn answers_request(reply: [u8]) -> Bool {
       :status => last status_reply(_) returned text and reply == text.bytes
       :health => last health_reply(_) returned text and reply == text.bytes
       :remove(worker) => last Hub.remove(removed) returned _ and removed == worker
-      :checkpoint => last take_checkpoint(_, _, _) returned text and reply == text.bytes
+      :checkpoint => last checkpoint_in_turn(_, _, _, _) returned text and reply == text.bytes
       :parameters(format) => last Hub.version returned version
         and (reply == "OK {version.number} {version.parameters.size * format.width}\n".bytes
           or vectors.holds_rounded(reply, format, version.parameters.value))
     }
 }
 
-pub fn serve(edit connection: listener.Connection, operator: Str, store: Store, reading_room: Int) {
+pub fn serve(edit connection: listener.Connection, operator: Str, store: Store, room: Room) {
   // An operator can't act as a worker.
   claim never uses Hub except [
     Hub.begin_visit,
@@ -57,9 +66,9 @@ pub fn serve(edit connection: listener.Connection, operator: Str, store: Store, 
       :status => status_reply(Hub.status())
       :health => health_reply(Hub.health(Clock.monotonic()))
       :remove(worker) => remove(worker, operator)
-      :checkpoint => take_checkpoint(edit connection, store, operator)
+      :checkpoint => checkpoint_in_turn(edit connection, store, operator, room.checkpoints)
       :parameters(format) => {
-        readings.send_in_turn(edit connection, format, reading_room)
+        readings.send_in_turn(edit connection, format, room.readings)
         continue
       }
     } catch Refusal(reason) {
@@ -98,30 +107,39 @@ fn remove(worker: Name, operator: Str) -> Text {
   "OK\n"
 }
 
-fn take_checkpoint(edit connection: listener.Connection, store: Store, operator: Str) -> Text {
-  // The version that's confirmed is the one that was taken from the hub, and it has been saved.
+// Checkpoints go one at a time, since the check at the start only leaves memory for one. None may
+// use `reserve_memory`, which would make workers' requests wait behind it for the disk.
+fn checkpoint_in_turn(
+  edit connection: listener.Connection,
+  store: Store,
+  operator: Str,
+  room: Int,
+) -> Text {
+  // The version that's confirmed is the one that has been saved.
   claim if succeeds {
-    last Hub.version returned version
-      and result == "OK {version.number}\n"
-      and any checkpoints.save(_, saved) returned _ { identical(saved, version) }
+    last checkpoints.save_newest returned number and result == "OK {number}\n"
   }
 
+  claim never uses listener.Connection.reserve_memory
+
+  places = slots.Limit { name: "checkpoints asked for", max_per_key: room }
   connection.flush()  // Earlier replies don't wait for this one.
+  slots.try_run(places, "", () => {
+    slots.run_when_free("checkpoints", () => 1, max_checkpoint_wait, () => {
+      take_checkpoint(store, operator)
+    }) else fail listener.EndReason.full
+  }) else fail listener.EndReason.full
+}
 
-  // A save holds its version, the encoded parameters and the file. The check at the start leaves
-  // that out, so checkpoints take turns with each other and with large requests.
-  size = Hub.version().parameters.size
-  connection.reserve_memory(3 * 4 * size)
-
-  version = Hub.version()
-  checkpoints.save(store, version) catch failure {
+fn take_checkpoint(store: Store, operator: Str) -> Text {
+  number = checkpoints.save_newest(store) catch failure {
     if failure is Refusal(reason) { fail reason }
     logging.error("checkpoint failed", [("reason", "{failure}")])
     fail Refusal.not_saved
   }
 
-  logging.info("checkpoint saved", [("version", "{version.number}"), ("operator", "{operator}")])
-  "OK {version.number}\n"
+  logging.info("checkpoint saved", [("version", "{number}"), ("operator", "{operator}")])
+  "OK {number}\n"
 }
 
 fn status_reply(status: Status) -> Text {

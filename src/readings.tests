@@ -5,7 +5,7 @@ import server/scenarios { wait, write_bytes }
 import ./checkpoints { Store }
 import ./clients { send }
 import ./hub
-import ./operators
+import ./operators { Room }
 import ./talk
 import ./training { Training, Version }
 
@@ -14,13 +14,14 @@ fn tight_main() -> u8 {
   version = Version { number: 0, parameters: Frozen.of(List.filled(100_000, F32(0))) }
   folder = io.Folder.open_or_create("saved") catch e { panic("{e}") }
   store = Store { folder, path: "saved" }
+  room = Room { readings: least_room, checkpoints: 1 }
   with Hub = hub.State.new(Training.new(version, 0, 1.0), Clock.monotonic()) {
     _ = listener.serve(
       "127.0.0.1",
       8090,
       talk.options,
       _ => {},
-      connection => operators.serve(edit connection, "ann", store, least_room),
+      connection => operators.serve(edit connection, "ann", store, room),
       talk.send_goodbye,
     )
   }

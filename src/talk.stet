@@ -5,7 +5,7 @@ import server/auth_throttle
 import server/config
 import server/listener
 import ./checkpoints { Store }
-import ./operators
+import ./operators { Room }
 import ./protocol
 import ./training { Name }
 import ./workers
@@ -45,7 +45,7 @@ pub fn handle_connection(
   edit connection: listener.Connection,
   access: Access,
   store: Store,
-  reading_room: Int,
+  room: Room,
 ) {
   // Only a worker's own token lets a connection act under its name.
   claim before workers.serve(_, name) { is_signed_in(name, access.workers) }
@@ -74,7 +74,7 @@ pub fn handle_connection(
     }
     :operator(token) => {
       name = sign_in(edit connection, token, access.operators) else return
-      operators.serve(edit connection, name, store, reading_room)
+      operators.serve(edit connection, name, store, room)
     }
   }
 }

@@ -8,7 +8,7 @@ import time
 from concurrent.futures import ThreadPoolExecutor
 
 sys.dont_write_bytecode = True
-from support.harness import join, kill, server, sign_in_operator, slow_disk, start
+from support.harness import join, running, sign_in_operator, slow_disk
 from support.setting import SLACK, Setting
 from worker import Refused
 
@@ -24,9 +24,9 @@ def expect_refusal(connection, line, expected):
 def two_checkpoints_overlap(sync_seconds):
     setting = Setting(workers=2, staleness=0, parameters=1 << 22)
     ones = struct.pack("<f", 1) * setting.parameters
-    disk = slow_disk(sync_seconds)
     with ThreadPoolExecutor(2) as pool:
-        with server(setting.names, setting.options, setting.edge + SLACK, wrapper=disk):
+        at_edge = running(setting.names, setting.options, setting.edge + SLACK)
+        with at_edge as process, slow_disk(process, sync_seconds):
             a, b = [join(name) for name in setting.names]
             assert a.request(f"PUSH 0 1 f32 {len(ones)}", ones) == [1]
             checkpoints = [pool.submit(sign_in_operator().request, "CHECKPOINT") for _ in range(2)]
@@ -40,11 +40,9 @@ def two_checkpoints_overlap(sync_seconds):
 
 def training_never_waits_for_the_disk(setting, checkpoint_count, calls):
     """The disk hangs in those calls. Training uses all of its memory, and so do the readings."""
-    disk = slow_disk(60, calls)
-    process = start(setting.names, setting.options, setting.edge + SLACK, wrapper=disk)
     with ThreadPoolExecutor(len(setting.names)) as pool:
-        try:
-            assert process.stdout.readline().startswith(b"listening")
+        at_edge = running(setting.names, setting.options, setting.edge + SLACK)
+        with at_edge as process, slow_disk(process, 600, calls):
             slow, *fast = [join(name) for name in setting.names]
             operators = []
             for request in [b"CHECKPOINT\n"] * checkpoint_count + [b"PARAMETERS f32\n"] * 2:
@@ -55,8 +53,6 @@ def training_never_waits_for_the_disk(setting, checkpoint_count, calls):
                 setting.train(worker, setting.staleness + 1)
             for training in [pool.submit(setting.train, worker, 4) for worker in [slow, *fast]]:
                 training.result()
-        finally:
-            kill(process)
     shutil.rmtree("saved")
 
 

@@ -2,10 +2,8 @@
 import contextlib
 import os
 import pathlib
-import re
 import resource
 import shutil
-import signal
 import subprocess
 import sys
 
@@ -23,17 +21,7 @@ def token_list(names):
     return ",".join(f"{name}:{token(name)}" for name in names)
 
 
-def slow_disk(seconds, calls="fsync,fdatasync"):
-    """Returns a wrapper for `start`, under which each of those system calls takes that long."""
-    if not shutil.which("strace"):
-        pathlib.Path(os.environ["SKIP_FILE"]).write_text("it takes strace to slow the disk down")
-        sys.exit(0)
-    os.makedirs("saved", exist_ok=True)  # The server would wait for the disk to make it.
-    delay = f"inject={calls}:delay_enter={int(seconds * 1e6)}"
-    return f"strace -D -f --seccomp-bpf -o /dev/null -e trace={calls} -e {delay}".split()
-
-
-def start(workers, options, memory=None, files=None, operators=("ann",), wrapper=()):
+def start(workers, options, memory=None, files=None, operators=("ann",)):
     """Starts the server, which logs to server.log, with limits on its bytes and its open files."""
 
     def limit_files():
@@ -47,23 +35,12 @@ def start(workers, options, memory=None, files=None, operators=("ann",), wrapper
     arguments = f"--listen {HOST}:{PORT} --checkpoints saved {options}".split()
     with open("server.log", "w") as log:
         return subprocess.Popen(
-            [*wrapper, os.environ["PROGRAM"], *arguments],
+            [os.environ["PROGRAM"], *arguments],
             env=environment,
             stdout=subprocess.PIPE,
             stderr=log,
             preexec_fn=limit_files if files else None,
         )
-
-
-def kill(process):
-    """Under `slow_disk`, a call that's being delayed only ends once strace has gone too."""
-    if process.poll() is None:
-        status = pathlib.Path(f"/proc/{process.pid}/status").read_text()
-        tracer = int(re.search(r"TracerPid:\s*(\d+)", status)[1])
-        if tracer:
-            os.kill(tracer, signal.SIGKILL)
-        process.kill()
-    process.wait()
 
 
 def refusal(workers, options, **limits):
@@ -80,19 +57,49 @@ def refusal(workers, options, **limits):
 
 
 @contextlib.contextmanager
-def server(workers, options, memory=None, files=None, operators=("ann",), wrapper=()):
-    """Runs the server for the length of a `with`, and gives it the first operator's connection."""
-    process = start(workers, options, memory, files, operators, wrapper)
+def running(workers, options, memory=None, files=None, operators=("ann",)):
+    """Runs the server for the length of a `with`, and gives it the process, which it then kills."""
+    process = start(workers, options, memory, files, operators)
     try:
         assert process.stdout.readline().startswith(b"listening"), "the server didn't start"
-        yield sign_in_operator(operators[0])
-        process.terminate()
-        assert process.wait(60) == 0, "the server didn't stop cleanly"
+        yield process
     except BaseException:
         sys.stderr.write(pathlib.Path("server.log").read_text()[-2000:])
         raise
     finally:
-        kill(process)
+        process.kill()
+        process.wait()
+
+
+@contextlib.contextmanager
+def server(workers, options, memory=None, files=None, operators=("ann",)):
+    """Runs the server for the length of a `with`, and gives it the first operator's connection."""
+    with running(workers, options, memory, files, operators) as process:
+        yield sign_in_operator(operators[0])
+        process.terminate()
+        assert process.wait(30) == 0, "the server didn't stop cleanly"
+
+
+@contextlib.contextmanager
+def slow_disk(process, seconds, calls="fsync,fdatasync"):
+    """For the length of a `with`, each of those system calls takes the server that long."""
+    if not shutil.which("strace"):
+        skip("it takes strace to slow the disk down")
+    delay = f"inject={calls}:delay_enter={int(seconds * 1e6)}"
+    command = f"strace -f -p {process.pid} -o /dev/null -e trace={calls} -e {delay}"
+    tracer = subprocess.Popen(command.split(), stderr=subprocess.PIPE)
+    try:
+        if b"attached" not in tracer.stderr.readline():
+            skip("strace can't attach to the server")
+        yield
+    finally:
+        tracer.kill()
+        tracer.wait()
+
+
+def skip(reason):
+    pathlib.Path(os.environ["SKIP_FILE"]).write_text(reason)
+    sys.exit(0)
 
 
 def health(operator):
