@@ -2,8 +2,10 @@
 // is 0 and the rate is 1.
 import file_details
 import io
-import server/scenarios { checkpoint, close, kill, main_host, set_disk_fault, start, write_bytes }
-import ./clients { arguments, join, operator_tokens, pull, push, send, token }
+import server/scenarios {
+  checkpoint, close, kill, main_host, send_sigterm, set_disk_fault, start, write_bytes,
+}
+import ./clients { arguments, join, operator_tokens, pull, push, receive_version, send, token }
 import ./main
 
 fn with_lone_worker(scenario: fn()) {
@@ -36,6 +38,67 @@ fn rename(from: Path, to: Path) { main_host().run_function(() => io.rename(from,
 fn make_folder(path: Path) { main_host().run_function(() => io.make_folders(path, false)) }
 fn remove(path: Path) { main_host().run_function(() => io.remove_tree(path, false)) }
 fn names_in(path: Path) -> List<Text> { main_host().run_function(() => io.list_names(path)) }
+
+// Sends SIGTERM, and returns the exit code.
+fn stop() -> Int {
+  since = checkpoint()
+  send_sigterm()
+  [exit_code] = since.exit_codes() else panic("it didn't exit")
+  exit_code
+}
+
+fn disk_changes() -> Int { main_host().edit_disk(disk => disk.changes_tried) }
+
+fn expect_stop_writes_nothing() {
+  before = disk_changes()
+  expect stop() == 0
+  expect disk_changes() == before
+}
+
+// ## Stopping
+
+test "a stop saves the newest version" with scenarios {
+  with_lone_worker(() => {
+    for clock in 0..5 { train(clock) }
+    since = checkpoint()
+    expect stop() == 0
+    expect since.was_logged("checkpoint saved version=5")
+    expect names_in("saved") == ["version-5.checkpoint"]
+    expect resume() == "OK 5 8 [-5, -10]"
+  })
+}
+
+test "a stop saves no open gradient, and no version that it started from" with scenarios {
+  with_lone_worker(() => {
+    expect_stop_writes_nothing()
+    start(["WORKER_TOKENS=a:{token("a")},b:{token("b")}"])
+    for name in ["a", "b"] { expect join("{name} 1", name) == "OK 0 2\n" }
+    expect push("a 1", 0, [2.0, 4.0]) == "OK 1\n"
+    expect push("b 1", 0, [4.0, 8.0]) == "OK 1\n"
+    expect push("a 1", 1, [1.0, 1.0]) == "OK 2\n"
+    expect pull("a 1", 2) == ""
+    expect stop() == 0
+    expect receive_version("a 1") == "ERR stopping\n"
+
+    start([])
+    for name in ["a", "b"] { expect join("{name} 2", name) == "OK 1 2\n" }
+    expect pull("a 2", 1) == "OK 1 8 [-3, -6]"
+    expect_stop_writes_nothing()
+  })
+}
+
+test "a stop fails if the parameters have overflowed, and keeps the way back" with scenarios {
+  with_lone_worker(() => {
+    train(0)
+    expect take_checkpoint() == "OK 1\n"
+    for clock in 1..3 { expect push("a", clock, [3e38, 1.0]) == "OK {clock + 1}\n" }
+    since = checkpoint()
+    expect stop() == 1
+    expect since.was_logged("the parameters overflowed")
+    expect names_in("saved") == ["version-1.checkpoint"]
+    expect resume() == "OK 1 8 [-1, -2]"
+  })
+}
 
 // ## A folder that's moved
 
