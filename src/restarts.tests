@@ -2,10 +2,13 @@
 // is 0 and the rate is 1.
 import file_details
 import io
+import tasks
 import server/scenarios {
-  checkpoint, close, kill, main_host, send_sigterm, set_disk_fault, start, write_bytes,
+  checkpoint, close, kill, main_host, power_loss, send_sigterm, set_disk_fault, start, write_bytes,
 }
-import ./clients { arguments, join, operator_tokens, pull, push, receive_version, send, token }
+import ./clients {
+  arguments, join, operator_tokens, pull, push, push_request, receive_version, send, token,
+}
 import ./main
 
 fn with_lone_worker(scenario: fn()) {
@@ -100,6 +103,30 @@ test "a stop fails if the parameters have overflowed, and keeps the way back" wi
   })
 }
 
+test "whatever fails, a stop that exits with 0 keeps each clock that raced it" with scenarios {
+  with_lone_worker(() => {
+    train(0)
+    since = checkpoint()
+    (replies, _) = simulate(
+      () => tasks.all(
+        () => send("a", concat([push_request(1, [1.0, 2.0]), push_request(2, [1.0, 2.0])])),
+        () => send_sigterm(),
+      )
+    )
+
+    was_clean = since.exit_codes() == [0]
+    applied = 1 + since.log_lines().count(line => line.contains("clock applied"))
+    power_loss()
+    resumed = resume()
+    if was_clean {
+      expect applied >= 1 + replies.count("OK")
+      expect resumed == "OK {applied} 8 [{-applied}, {-2 * applied}]"
+    } else {
+      expect resumed is "OK 0 8 [0, 0]" | "OK 1 8 [-1, -2]" | "OK 2 8 [-2, -4]" | "OK 3 8 [-3, -6]"
+    }
+  })
+}
+
 // ## A folder that's moved
 
 test "a checkpoint is refused while the folder isn't in its place" with scenarios {
@@ -134,12 +161,25 @@ table Place | is_found: Bool {
   blocked   | false  // So has a file.
 }
 
-type Step = train | checkpoint | move(Place) | move_while_saving(Place) | crash
+type Step =
+  | train
+  | checkpoint
+  | move(Place)
+  | move_while_saving(Place)
+  | crash
+  | stop
+  | stop_while_saving
+  | stop_on_full_disk
+  | delete_checkpoints
 
 type Steps = List<Step> where it.size <= 12
 
-// `saved` is the newest version in the server's folder, whether or not it was confirmed.
-type Run { place: Place = :home, version: Int = 0, saved: Int = 0 }
+type Run {
+  place: Place = :home,
+  version: Int = 0,
+  saved: Int = 0,      // the newest version in the server's folder
+  confirmed: Int = 0,  // the one that the server last confirmed or started from
+}
 
 fn Run.move(edit self, to: Place) {
   if @place is :linked | :replaced | :blocked { remove("saved") }
@@ -156,10 +196,11 @@ fn Run.move(edit self, to: Place) {
 }
 
 // A checkpoint is confirmed exactly when it's in the place where a restart would look.
-fn Run.expect_reply(self, reply: Str, began_in_place: Bool) {
+fn Run.expect_reply(edit self, reply: Str, began_in_place: Bool) {
   if began_in_place and @place.is_found {
     expect reply == "OK {@version}\n"
     expect names_in("saved").has("version-{@version}.checkpoint")
+    @confirmed = @version
   } else {
     expect reply == "ERR not_saved\n"
   }
@@ -169,6 +210,19 @@ fn Run.expect_resumed(edit self, version: Int) {
   @move(:home)
   expect resume() == "OK {version} 8 [{-version}, {-2 * version}]"
   @version = version
+  @saved = version
+  @confirmed = version
+}
+
+// It exits with 0 exactly when a restart has every clock.
+fn Run.stop(edit self, can_write: Bool) {
+  is_safe = @version == 0 or (@place.is_found and @saved == @version and @confirmed == @version)
+  before = disk_changes()
+  exit_code = stop()
+  expect exit_code == if is_safe or (@place.is_found and can_write) { 0 } else { 1 }
+  if is_safe { expect disk_changes() == before }
+  set_disk_fault(:ok)
+  @expect_resumed(if exit_code == 0 { @version } else { @saved })
 }
 
 fn Run.take_step(edit self, step: Step) {
@@ -195,13 +249,32 @@ fn Run.take_step(edit self, step: Step) {
       kill()
       @expect_resumed(@saved)
     }
+    :stop => @stop(can_write: true)
+    :stop_while_saving => {
+      @move(:home)
+      set_disk_fault(:slow(3s))
+      expect take_checkpoint() == ""
+      expect stop() == 0
+      set_disk_fault(:ok)
+      @expect_resumed(@version)
+    }
+    :stop_on_full_disk => {
+      set_disk_fault(:full, optional: true)
+      @stop(can_write: false)
+    }
+    :delete_checkpoints => {
+      @move(:home)
+      for name in names_in("saved") { remove("saved/{name}") }
+      @saved = 0
+    }
   }
 }
 
-test "what's confirmed is where a restart looks for it" (steps: Steps) with scenarios {
+test "a restart has what was confirmed, and all that a clean stop had" (steps: Steps)
+    with scenarios {
   with_lone_worker(() => {
     var run = Run {}
     for step in steps { run.take_step(step) }
-    run.take_step(:crash)
+    run.take_step(each(Step.crash, :stop))
   })
 }

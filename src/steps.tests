@@ -1,5 +1,5 @@
 // Compares the whole server with a model, over drawn steps that are taken one at a time.
-import server/scenarios { close, power_loss, start, wait, write_bytes }
+import server/scenarios { close, power_loss, send_sigterm, start, wait, write_bytes }
 import ./clients { health, send, token, with_server }
 import ./server_model { Client, Request, ServerModel, perform, receive }
 import ./slow_model { Who }
@@ -26,6 +26,7 @@ type Step =
   | remove(Who)
   | checkpoint
   | power_loss
+  | stop
 
 type Steps = List<Step> where it.size <= 24
 type TimedSteps = List<(Step, Pause)> where it.size <= 24
@@ -134,7 +135,6 @@ fn Comparison.join_again(edit self, who: Who) {
 }
 
 fn Comparison.restart(edit self) {
-  power_loss()
   start([])
   close("ann")
   expect send("ann", "OPERATOR {token("ann")}\n") == "OK\n"
@@ -191,7 +191,15 @@ fn Comparison.take_step(edit self, step: Step) {
       @ask(:checkpoint)
       @saved_version_count = @model.training.versions.size
     }
-    :power_loss => @restart()
+    :power_loss => {
+      power_loss()
+      @restart()
+    }
+    :stop => {
+      send_sigterm()
+      @saved_version_count = @model.training.versions.size
+      @restart()
+    }
   }
 }
 
