@@ -31,6 +31,7 @@
 14. Reading the parameters never changes a clock, a gradient or a version.
 15. Checkpoints never cost a worker its request or its connection, however many are asked for, and
     no worker waits while one is written or synced.
+16. After a stop that exits with 0, a restart has every clock that was applied, bit for bit.
 
 ## Other rules
 - Every worker that the server is configured with is live from each start, so the first to connect
@@ -54,8 +55,12 @@
 - A checkpoint holds only the version. After a restart every configured worker is live at that
   clock, even one that was removed or timed out, and gradients for open clocks have to be pushed
   again.
-- A checkpoint is only taken when an operator asks, and not at shutdown. None is ever deleted,
-  but a start removes the hidden file that's left if a crash interrupts one.
+- A checkpoint is only taken when an operator asks, and at a stop. None is ever deleted, but a start
+  removes the hidden file that's left if a crash or a stop interrupts one.
+- A stop gives requests up to 4 seconds, and then waits for its save for as long as the disk takes.
+  A second Ctrl-C ends it without waiting.
+- To keep rule 16, a stop saves its version again if that file has been moved away, and exits with 1
+  if the whole folder has, even when there was nothing to write. At version 0 it always exits with 0.
 - The folder of checkpoints is opened once. While `--checkpoints` doesn't lead to it, by its name or
   by a link, nothing is saved and training goes on. If it's moved during a save, that checkpoint
   goes with it, and gets `not_saved`.

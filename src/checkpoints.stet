@@ -95,11 +95,17 @@ pub fn save_newest(store: Store) -> Int {
   }
 
   claim if succeeds {
-    after io.Folder.save(_, _, _, _, _) returned _ { was_in_place() }
+    after io.Folder.save(_, _, _, _, _) returned _ { check_in_place returned _ }
   }
 
   claim never uses files except [io.Folder.save, files.read]
-  claim never uses Hub except [Hub.version]
+
+  // A version only goes on record as saved once it has been.
+  claim before Hub.note_saved(noted) {
+    last Hub.version returned version and noted == version.number and io.Folder.save returned _
+  }
+
+  claim never uses Hub except [Hub.version, Hub.note_saved]
 
   (number, file) = encode_newest()
   cores.without_blocking(() => {
@@ -108,7 +114,23 @@ pub fn save_newest(store: Store) -> Int {
     check_in_place(store)  // It may have been moved during the save.
   })
 
+  Hub.note_saved(number)
   number
+}
+
+// Whether the server saved this version or started from it, and its file hasn't been moved away. A
+// file alone isn't enough, since a save that failed may leave one that a power cut would lose.
+pub fn is_saved(store: Store, number: Int) -> Bool {
+  claim if succeeds and result {
+    last Hub.last_saved returned saved
+      and saved == number
+      and check_in_place returned _
+      and last io.Folder.exists(_, name) returned true
+      and name == file_name(number)
+  }
+
+  check_in_place(store)
+  Hub.last_saved() == number and store.folder.exists(file_name(number))
 }
 
 // The version is let go of here, so that it isn't kept once training has moved on.
@@ -117,15 +139,16 @@ fn encode_newest() -> (Int, List<u8>) {
   (version.number, encode(version) else fail Refusal.overflow)
 }
 
-// What's at the path has been looked up, and it's the open folder.
-spec fn was_in_place() -> Bool {
-  last io.stat returned some(found)
-    and last io.Folder.stat returned some(opened)
-    and found.device == opened.device
-    and found.inode == opened.inode
-}
-
 fn check_in_place(store: Store) {
+  // What's at the path now is the folder that's open.
+  claim if succeeds {
+    last io.stat(path) returned some(at_path)
+      and path == store.path
+      and last io.Folder.stat(_, "") returned some(open)
+      and at_path.device == open.device
+      and at_path.inode == open.inode
+  }
+
   found = io.stat(store.path) else fail Moved {}
   opened = store.folder.stat() else fail Moved {}
   if not found.is_same_file(opened) { fail Moved {} }

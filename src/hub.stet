@@ -24,12 +24,15 @@ pub shared port Hub = State {
   health,
   remove,
   version,
+  last_saved,
+  note_saved,
   time_out_next,
 }
 
 pub type State {
   training: Training,
   presences: Map<Name, Presence>,  // one for each configured worker, live or not
+  saved_number: Int,  // of the version that was saved last, or else that the server started from
   latest_sessions: Map<Name, Session> = Map(),
   session_count: Int = 0,
   visit_counts: Map<Text, Int> = Map(),  // how many times each operator has signed in
@@ -76,7 +79,7 @@ pub fn State.new(take training: Training, now: MonotonicTime) -> State {
 
   unheard = Presence { activity: :silent(now), is_connected: false }
   presences = Map.of(training.workers, worker => (worker.name, unheard))
-  State { training, presences }
+  State { saved_number: training.version.number, training, presences }
 }
 
 // ## Terms for the claims
@@ -347,6 +350,14 @@ fn State.version(self) -> Version {
   claim identical(result, @training.version)
 
   @training.version
+}
+
+fn State.last_saved(self) -> Int { @saved_number }
+
+fn State.note_saved(edit self, number: Int) {
+  claim identical(self, State { ..old self, saved_number: number })
+
+  @saved_number = number
 }
 
 // ## Time-outs

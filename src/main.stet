@@ -12,6 +12,7 @@ import ./descent { LearningRate }
 import ./hub { Hub }
 import ./operators { Room }
 import ./readings
+import ./stopping
 import ./talk { Access }
 import ./timeouts { Policy }
 import ./tokens
@@ -19,9 +20,9 @@ import ./training { Name, Staleness, Training, Version }
 import ./vectors { VectorSize }
 import ./watchdog
 
-// Apart from time-outs, the only way to the shared state is through a connection, which has to sign
-// in first.
-claim never uses Hub except [talk.handle_connection, watchdog.run]
+// Apart from time-outs and the save at a stop, the only way to the shared state is through a
+// connection, which has to sign in first.
+claim never uses Hub except [talk.handle_connection, watchdog.run, stopping.save]
 
 // No token is taken without a check of its size.
 claim never uses config.tokens_from_env except [tokens.read]
@@ -203,5 +204,6 @@ pub fn run(listener_options: listener.Options) {
       background: () => if policy is some(chosen) { watchdog.run(chosen) },
     )
     if not has_listened { tasks.quit(1) }
+    stopping.save(store)
   }
 }

@@ -42,6 +42,7 @@ pub fn serve(edit connection: listener.Connection, operator: Str, store: Store, 
     Hub.health,
     Hub.remove,
     Hub.version,
+    Hub.note_saved,
   ]
 
   // The first reply is to the greeting.

@@ -2,12 +2,14 @@
 """Takes the largest model and the largest staleness through the built server."""
 import os
 import pathlib
+import shutil
 import struct
 import sys
 from concurrent.futures import ThreadPoolExecutor
 
 sys.dont_write_bytecode = True
 from support.harness import join, server, start
+from support.setting import SLACK, Setting
 
 MAX_PARAMETERS = 1 << 26
 MAX_STALENESS = 10_000
@@ -52,6 +54,16 @@ def largest_model():
     pathlib.Path("saved/version-1.checkpoint").unlink()
 
 
+def largest_model_is_saved_at_a_stop():
+    options = f"--parameters {MAX_PARAMETERS} --staleness 0 --learning-rate 1"
+    least_memory = Setting(workers=1, staleness=0, parameters=MAX_PARAMETERS).edge + SLACK
+    with server(["a"], options, least_memory):
+        push(join("a"), 0, "f32", filled(1, "f"))
+    with server(["a"], options, least_memory):
+        expect_pull(join("a"), 1, "f32", 1, filled(-1, "f"))
+    shutil.rmtree("saved")
+
+
 def largest_staleness():
     options = f"--parameters 1 --staleness {MAX_STALENESS} --learning-rate 1"
     with server(["a", "b"], options) as operator:
@@ -61,6 +73,7 @@ def largest_staleness():
             a.push([1], loss=1)
         operator.request("REMOVE b")
         assert a.pull() == (MAX_STALENESS + 1, (-MAX_STALENESS - 1,))
+    shutil.rmtree("saved")
 
 
 def both_at_once_are_refused():
@@ -86,6 +99,7 @@ def endless_initial_parameters_are_refused():
 
 
 largest_model()
+largest_model_is_saved_at_a_stop()
 largest_staleness()
 both_at_once_are_refused()
 endless_initial_parameters_are_refused()

@@ -39,6 +39,7 @@ def a_paused_reading_keeps_its_version():
         expect_bytes(operator, 0, 32_000_000)
         assert operator.request("PARAMETERS f32") == [3, 32_000_000]
         expect_bytes(operator, 3, 32_000_000)
+    shutil.rmtree("saved")
 
 
 def readings_do_not_take_turns_while_there_is_memory(setting):
@@ -64,6 +65,7 @@ def everyone_reads_at_once_while_training(setting):
                 expect_reading(worker)
             for reader in readers:
                 reader.result(60)
+    shutil.rmtree("saved")
 
 
 def slow_readings_leave_training_its_memory(setting, reader_count):

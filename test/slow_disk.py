@@ -8,17 +8,8 @@ import time
 from concurrent.futures import ThreadPoolExecutor
 
 sys.dont_write_bytecode = True
-from support.harness import join, running, sign_in_operator, slow_disk
+from support.harness import expect_refusal, join, running, sign_in_operator, slow_disk
 from support.setting import SLACK, Setting
-from worker import Refused
-
-
-def expect_refusal(connection, line, expected):
-    try:
-        connection.request(line)
-        raise AssertionError(f"{line} wasn't refused")
-    except Refused as reason:
-        assert str(reason) == expected, reason
 
 
 def two_checkpoints_overlap(sync_seconds):

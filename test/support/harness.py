@@ -8,7 +8,7 @@ import subprocess
 import sys
 
 sys.path.insert(0, str(pathlib.Path(__file__).resolve().parents[2] / "examples"))
-from worker import Connection, Worker
+from worker import Connection, Refused, Worker
 
 HOST, PORT = "127.0.0.1", int(os.environ["PORT"])
 
@@ -100,6 +100,14 @@ def slow_disk(process, seconds, calls="fsync,fdatasync"):
 def skip(reason):
     pathlib.Path(os.environ["SKIP_FILE"]).write_text(reason)
     sys.exit(0)
+
+
+def expect_refusal(connection, line, expected):
+    try:
+        connection.request(line)
+        raise AssertionError(f"{line} wasn't refused")
+    except Refused as reason:
+        assert str(reason) == expected, reason
 
 
 def health(operator):
