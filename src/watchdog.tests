@@ -308,3 +308,28 @@ test "a REMOVE that races a time-out takes the worker once" with scenarios {
     expect status() == "OK 1 2\na 1 1\nb 1 1\n"
   })
 }
+
+// ## A JOIN that waits at the server
+
+type Strangers = Int where 0 <= it <= 3
+type Tenths = Int where 0 <= it <= 15
+
+test "a JOIN that arrives in time counts, however long it waits and whoever else calls" (
+  strangers: Strangers,
+  sent_ahead: Size?,
+  delay: Tenths,
+) with scenarios {
+  with_server(options: usual, () => {
+    line = "JOIN {token("c")}\n"
+    ahead = sent_ahead.map(count => count % line.size)
+    if ahead is some(count) { _ = write_bytes("c again", line.bytes[..count], 1ms) }
+    _ = stall()
+    main_host().pause(10s)
+    for index in 0..strangers { _ = write_bytes("stranger {index}", "x".repeat(index), 1ms) }
+    wait(100ms * delay)
+    expect write_bytes("c again", line.bytes[(ahead else 0)..], 20s).bytes() == "OK 0 2\n"
+
+    // The strangers are still there, and don't put off the time-out for its next silence.
+    expect_version_at(Clock.monotonic() + 1.9s, "OK 1 8 [-3, -6]")
+  })
+}

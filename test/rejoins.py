@@ -1,7 +1,9 @@
 #!/usr/bin/env python3
 """Keeps workers' JOIN lines waiting at the built server for longer than --worker-timeout."""
 import contextlib
+import itertools
 import pathlib
+import resource
 import signal
 import socket
 import struct
@@ -39,26 +41,95 @@ def begin_waiting(worker):
     send(worker, "PULL 1 f16\n")
 
 
-def workers_rejoin_during_a_pause(count):
+# Each of these is a way for a worker to be heard from. It yields once it has done what comes before
+# the server's pause, and then yields the connection that it has sent on and the reply that's due.
+
+
+def rejoins(worker):
+    yield
+    worker.stream.close()
+    again = Connection(HOST, PORT)
+    send(again, f"JOIN {worker.token}\n")
+    yield again, b"OK 0 2\n"
+
+
+def connects_early(worker, bytes_ahead=0):
+    line = f"JOIN {worker.token}\n"
+    worker.stream.close()
+    again = Connection(HOST, PORT)
+    send(again, line[:bytes_ahead])
+    yield
+    send(again, line[bytes_ahead:])
+    yield again, b"OK 0 2\n"
+
+
+def begins_its_line_early(worker):
+    return connects_early(worker, bytes_ahead=8)
+
+
+def sends_the_longest_line(worker):
+    yield
+    worker.stream.close()
+    again = Connection(HOST, PORT)
+    send(again, f"JOIN {worker.token}".rjust(17_408) + "\n")
+    yield again, b"OK 0 2\n"
+
+
+def keeps_its_connection(worker):
+    yield
+    send(worker, "ALIVE\n")
+    yield worker, b"OK\n"
+
+
+def workers_speak_during_a_pause(count, ways):
     names = [f"worker-{number}" for number in range(count)]
     with running(names, options(2)) as process:
         first, *others = [join(name) for name in names]
+        speakers = [way(worker) for way, worker in zip(itertools.cycle(ways), others)]
+        for speaker in speakers:
+            next(speaker)
         begin_waiting(first)
         time.sleep(0.3)
         process.send_signal(signal.SIGSTOP)
-        for worker in others:
-            worker.stream.close()
-        others = [Connection(HOST, PORT) for _ in others]
-        for name, worker in zip(names[1:], others):
-            send(worker, f"JOIN {token(name)}\n")
+        requests = [next(speaker) for speaker in speakers]
         time.sleep(3)
         process.send_signal(signal.SIGCONT)
-        assert {worker.stream.readline() for worker in others} == {b"OK 0 2\n"}
+        replies = [connection.stream.readline() for connection, _ in requests]
         assert time_outs() == 0
+        assert replies == [reply for _, reply in requests]
 
         time.sleep(TIMEOUT + 1)
         _, states = health(sign_in_operator())
         assert [state for state, _, _ in states.values()].count("timed_out") == count // 2
+
+
+def strangers_do_not_put_a_time_out_off():
+    """One says nothing, others never finish a line, and more connect as fast as they can."""
+    is_over = threading.Event()
+
+    def trickle():
+        with socket.create_connection((HOST, PORT)) as stranger:
+            stranger.setsockopt(socket.IPPROTO_TCP, socket.TCP_NODELAY, 1)
+            while not is_over.wait(0.002):
+                stranger.send(b"x")
+
+    def come_and_go():
+        while not is_over.wait(0.001):
+            socket.create_connection((HOST, PORT)).close()
+
+    with running(["a", "b"], options(2)), ThreadPoolExecutor(8) as pool:
+        with socket.create_connection((HOST, PORT)):
+            strangers = [pool.submit(act) for act in [trickle, come_and_go] * 4]
+            try:
+                a = join("a")
+                begin_waiting(a)
+                began = time.monotonic()
+                assert a.stream.readline() == b"OK 1 4\n"
+                assert time.monotonic() - began < TIMEOUT + 1
+            finally:
+                is_over.set()
+        for stranger in strangers:
+            stranger.result()
 
 
 @contextlib.contextmanager
@@ -108,5 +179,11 @@ def a_worker_rejoins_in_a_crowd(script_count):
         assert late < max(waits) + 1, (late, max(waits))
 
 
-workers_rejoin_during_a_pause(200)
+_, most_files = resource.getrlimit(resource.RLIMIT_NOFILE)
+resource.setrlimit(resource.RLIMIT_NOFILE, (most_files, most_files))
+
+strangers_do_not_put_a_time_out_off()
+workers_speak_during_a_pause(200, [rejoins])
+workers_speak_during_a_pause(1_000, [connects_early, begins_its_line_early, keeps_its_connection])
+workers_speak_during_a_pause(1_000, [rejoins, sends_the_longest_line, keeps_its_connection])
 a_worker_rejoins_in_a_crowd(30)
