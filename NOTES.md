@@ -4,6 +4,8 @@
 - May package.stet's limit on files be dropped, for a disk that's slow even to rename a file? Under
   that limit, Stet's runtime stops the whole server for the one rename in each checkpoint, so rule 15
   has that exception. The limit is kept for now, since it confines the server to its folder.
+- Should a JOIN that gets `try_later` because the server is full end its worker's silence? For now
+  it doesn't, despite rule 10: the caller is turned away before its line is read.
 
 ## Rules that must always hold
 1. No worker receives parameters while its clock is more than the slowest live worker's clock plus
@@ -22,10 +24,12 @@
 9. The server never runs with a token of under 16 bytes, and never prints a token when it refuses to
    start.
 10. A time-out never takes a worker that was heard from within `--worker-timeout` or is holding
-    nobody back, and never leaves fewer live than `--min-workers`.
+    nobody back, and never leaves fewer live than `--min-workers`. A worker whose JOIN reached the
+    server in time was heard from, however long the line then waits to be read.
 11. A time-out never drops a gradient that got `OK`.
-12. A worker that meets the conditions for a time-out (README.md) times out within a second, even if
-    no further request arrives from anyone.
+12. A worker that meets the conditions for a time-out (README.md) times out within a second of when
+    the first lines that were then waiting have been read, even if no further request arrives from
+    anyone. Later callers and silent ones never put it off.
 13. The bytes of a reply to PARAMETERS are exactly those of the version that it names, even if
     clocks are applied while they're being sent.
 14. Reading the parameters never changes a clock, a gradient or a version.
@@ -45,6 +49,9 @@
 - A refused REMOVE of a worker that timed out leaves it `timed_out`.
 - A JOIN only ends a silence once its whole line has arrived, since the token says whose it is. A
   request that's cut short by the end of its connection counts until then.
+- With `--worker-timeout`, a newcomer is never turned away for having waited too long, since it may
+  have a JOIN. Without it, an overloaded server gives those `try_later`.
+- On a system other than Linux, an unbroken stream of callers can delay a time-out by a minute more.
 - Each pull's wait is timed by itself. One whose connection ends or is replaced is no longer held
   back, and a pull that's sent again starts from nothing.
 - The log warns once for each clock at which only `--min-workers` prevents a time-out, even if that

@@ -4,12 +4,13 @@ import file_changes
 import io
 import logging
 import net
-import tasks
+import serving
 import server/config
 import server/listener
 import ./checkpoints
 import ./descent { LearningRate }
 import ./hub { Hub }
+import ./lobby { Lobby }
 import ./operators { Room }
 import ./readings
 import ./stopping
@@ -193,17 +194,36 @@ pub fn run(listener_options: listener.Options) {
 
   training = start_training(options, first_version(options, folder), worker_names)
   store = checkpoints.Store { folder, path: options.checkpoints.path() }
-  with Hub = hub.State.new(training, Clock.monotonic()) {
-    has_listened = listener.serve(
-      options.listen.host,
-      options.listen.port,
-      listener_options,
-      port => Console.line("listening on {options.listen.line_with_port(port)}"),
-      connection => talk.handle_connection(edit connection, access, store, room),
-      talk.send_goodbye,
-      background: () => if policy is some(chosen) { watchdog.run(chosen) },
-    )
-    if not has_listened { tasks.quit(1) }
+  now = Clock.monotonic()
+  with Hub = hub.State.new(training, now), Lobby = lobby.Callers.new(now) {
+    serve(options.listen, listener_options, policy, connection => {
+      talk.handle_connection(edit connection, access, store, room)
+    })
+
     stopping.save(store)
+  }
+}
+
+// Returns once the server has been told to stop, and every connection has ended.
+fn serve(
+  address: net.Address,
+  options: listener.Options,
+  policy: Policy?,
+  handle: concurrent fn(edit listener.Connection) fails listener.EndReason,
+) {
+  _serving = serving.begin()
+  socket = net.listen(address.host, address.port) catch e { fail config.exit_error(1, "{e}") }
+  port = LocalPort.of_conn(socket) else panic("a TCP socket has a port")
+  Console.line("listening on {address.line_with_port(port)}")
+  match policy {
+    none => listener.serve_on(socket, options, () => Net.accept(socket), handle, talk.send_goodbye)
+    some(chosen) => listener.serve_on(
+      socket,
+      lobby.keeping_everyone(options),
+      () => lobby.accept(socket),
+      handle,
+      talk.send_goodbye,
+      background: () => watchdog.run(chosen),
+    )
   }
 }

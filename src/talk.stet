@@ -5,6 +5,7 @@ import server/auth_throttle
 import server/config
 import server/listener
 import ./checkpoints { Store }
+import ./lobby
 import ./operators { Room }
 import ./protocol
 import ./training { Name }
@@ -65,7 +66,7 @@ pub fn handle_connection(
   claim before listener.Connection.peek(reader, _) { keeps_place_while_latest(reader) }
 
   connection.mark_idle()
-  line = connection.read_line(protocol.max_greeting_size)
+  line = lobby.read_first_line(edit connection)
   greeting = protocol.parse_greeting(line) else return connection.send("ERR bad_request\n")
   match greeting {
     :worker(token) => {

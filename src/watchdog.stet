@@ -1,6 +1,7 @@
 // Times out silent workers, whether or not any request arrives.
 import tasks
 import ./hub { Hub }
+import ./lobby { Lobby }
 import ./progress
 import ./timeouts { Overdue, Policy }
 
@@ -9,11 +10,17 @@ const interval = 100ms
 pub fn run(policy: Policy) {
   claim never uses Hub except [Hub.time_out_next]
 
+  // Nobody is judged as of a time when their JOIN may have been waiting.
+  claim before Hub.time_out_next(_, as_of) {
+    last Lobby.read_until returned until and as_of <= until
+  }
+
   var warned_clock: Int? = none
   loop {
     // Workers are judged as of before the sleep. If the server itself has been paused or busy, that
     // lets it read the requests that came meanwhile, and not take its own delay for their silence.
-    as_of = Clock.monotonic()
+    // New callers may take longer to get to, so they can make the time earlier still.
+    as_of = Lobby.read_until(Clock.monotonic())
     if tasks.sleep(interval) is not :woke { return }
     if time_out_all(policy, as_of) is some(kept) and warned_clock != kept.clock {
       warned_clock = kept.clock

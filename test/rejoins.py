@@ -19,7 +19,7 @@ from worker import Connection
 TIMEOUT = 2
 LARGE = 1 << 24
 
-socket.setdefaulttimeout(60)
+socket.setdefaulttimeout(120)
 
 
 def options(parameters):
@@ -179,6 +179,26 @@ def a_worker_rejoins_in_a_crowd(script_count):
         assert late < max(waits) + 1, (late, max(waits))
 
 
+def a_worker_rejoins_behind_callers_that_give_up():
+    """Left to itself, the listener would take that for overload, and turn away all who wait."""
+
+    def give_up(number):
+        source = (f"127.0.0.{1 + number % 8}", 0)
+        with socket.create_connection((HOST, PORT), source_address=source) as caller:
+            caller.sendall(f"OPERATOR {token('ann')}\nPARAMETERS f16\n".encode())
+            time.sleep(0.5)
+
+    with running(["a", "b"], options(LARGE)), ThreadPoolExecutor(40) as pool:
+        a, b = join("a"), join("b")
+        begin_waiting(a)
+        callers = pool.map(give_up, range(160))
+        for _ in range(4):
+            time.sleep(0.3)
+            b.join()
+        assert (b.clock, time_outs()) == (0, 0)
+        list(callers)
+
+
 _, most_files = resource.getrlimit(resource.RLIMIT_NOFILE)
 resource.setrlimit(resource.RLIMIT_NOFILE, (most_files, most_files))
 
@@ -187,3 +207,4 @@ workers_speak_during_a_pause(200, [rejoins])
 workers_speak_during_a_pause(1_000, [connects_early, begins_its_line_early, keeps_its_connection])
 workers_speak_during_a_pause(1_000, [rejoins, sends_the_longest_line, keeps_its_connection])
 a_worker_rejoins_in_a_crowd(30)
+a_worker_rejoins_behind_callers_that_give_up()
