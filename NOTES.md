@@ -2,8 +2,8 @@
 
 ## Open questions about the spec
 - May package.stet's limit on files be dropped, for a disk that's slow even to rename a file? Under
-  that limit, Stet's runtime stops the whole server for the one rename in each checkpoint, so rule 15
-  has that exception. The limit is kept for now, since it confines the server to its folder.
+  that limit, Stet's runtime stops the whole server for the one rename in each checkpoint, so rule
+  15 has that exception. The limit is kept for now, since it confines the server to its folder.
 - Should a JOIN that gets `try_later` because the server is full end its worker's silence? For now
   it doesn't, despite rule 10: the caller is turned away before its line is read.
 
@@ -67,7 +67,8 @@
 - A stop gives requests up to 4 seconds, and then waits for its save for as long as the disk takes.
   A second Ctrl-C ends it without waiting.
 - To keep rule 16, a stop saves its version again if that file has been moved away, and exits with 1
-  if the whole folder has, even when there was nothing to write. At version 0 it always exits with 0.
+  if the whole folder has, even when there was nothing to write. At version 0 there's nothing to
+  lose, so it exits with 0.
 - The folder of checkpoints is opened once. While `--checkpoints` doesn't lead to it, by its name or
   by a link, nothing is saved and training goes on. If it's moved during a save, that checkpoint
   goes with it, and gets `not_saved`.

@@ -171,6 +171,12 @@ fn start_training(options: Options, version: Version, names: [Text]) -> Training
 fn main() { run(talk.options) }
 
 pub fn run(listener_options: listener.Options) {
+  // It only ends well after a save that began once the last connection had ended.
+  claim if succeeds { serve returned _ }
+  claim if succeeds {
+    after serve(_, _, _, _) returned _ { stopping.save returned _ }
+  }
+
   options = cli.read<Options>("parameter-server")
   access = read_access()
   worker_names = access.workers.names()

@@ -12,7 +12,7 @@ pub fn read(setting: Literal) -> config.Tokens {
   if secret is some(value) and lacks_a_comma(value.expose()) {
     fail config.invalid(
       setting,
-      "pairs need commas between them, and a token with a colon after a space or a ; needs the JSON form",
+      "pairs need commas between them. Use JSON for a token with a colon after a space or a ;",
     )
   }
 
