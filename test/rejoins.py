@@ -103,6 +103,26 @@ def workers_speak_during_a_pause(count, ways):
         assert [state for state, _, _ in states.values()].count("timed_out") == count // 2
 
 
+def workers_that_the_minimum_kept_rejoin_behind_the_others():
+    """Each that comes back lifts the minimum, but by then the rest have sent their JOIN too."""
+    names = [f"worker-{number}" for number in range(1_000)]
+    with running(names, options(2)) as process:
+        first = join(names[0])
+        begin_waiting(first)
+        time.sleep(TIMEOUT + 1)
+        _, states = health(sign_in_operator())
+        assert time_outs() == 500
+        process.send_signal(signal.SIGSTOP)
+        workers = []
+        for name in sorted(names[1:], key=lambda name: states[name][0] != "timed_out"):
+            workers.append(Connection(HOST, PORT))
+            send(workers[-1], f"JOIN {token(name)}\n")
+        time.sleep(0.3)
+        process.send_signal(signal.SIGCONT)
+        assert {worker.stream.readline() for worker in workers} == {b"OK 0 2\n"}
+        assert time_outs() == 500
+
+
 def strangers_do_not_put_a_time_out_off():
     """One says nothing, others never finish a line, and more connect as fast as they can."""
     is_over = threading.Event()
@@ -206,5 +226,6 @@ strangers_do_not_put_a_time_out_off()
 workers_speak_during_a_pause(200, [rejoins])
 workers_speak_during_a_pause(1_000, [connects_early, begins_its_line_early, keeps_its_connection])
 workers_speak_during_a_pause(1_000, [rejoins, sends_the_longest_line, keeps_its_connection])
+workers_that_the_minimum_kept_rejoin_behind_the_others()
 a_worker_rejoins_in_a_crowd(30)
 a_worker_rejoins_behind_callers_that_give_up()
