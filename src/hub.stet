@@ -26,6 +26,7 @@ pub shared port Hub = State {
   version,
   last_saved,
   note_saved,
+  live_count,
   time_out_next,
 }
 
@@ -366,6 +367,8 @@ pub type Verdict =
   | nobody_overdue
   | kept(Overdue)  // Only the minimum prevents its time-out.
   | timed_out(Overdue, applied: List<AppliedClock>)
+
+fn State.live_count(self) -> Size { @training.workers.size }
 
 // Times out at most one worker, since that may change who else is due.
 fn State.time_out_next(edit self, policy: Policy, now: MonotonicTime) -> Verdict {
