@@ -1,34 +1,8 @@
-// Starts the real main on a simulated network and clock, and makes requests as its clients would.
-import server/scenarios { close, start, write_bytes }
-import ./main
+// Makes requests of a simulated server, as its clients would.
+import server/scenarios { close, write_bytes }
 import ./vectors { Format }
 
 pub fn token(name: Str) -> Text { "{name}-0123456789abcdef" }
-
-pub const worker_tokens: Text = "WORKER_TOKENS=a:{token("a")},b:{token("b")},c:{token("c")}"
-pub const operator_tokens: Text = "OPERATOR_TOKENS=ann:{token("ann")}"
-
-pub const arguments =
-  "--listen 127.0.0.1:8090 --parameters 2 --learning-rate 0.5 --checkpoints saved"
-
-// Starts a server whose workers are a, b and c, and signs everyone in on connections of their
-// names.
-pub fn with_server(staleness: Int = 1, options: Str = "", scenario: fn()) {
-  command = "{worker_tokens} {operator_tokens} {arguments} --staleness={staleness} {options}"
-  settings: List<Str> = command.words().list()
-  scenarios.run(main.main, settings: settings, () => {
-    expect send("ann", "OPERATOR {token("ann")}\n") == "OK\n"
-    for name in ["a", "b", "c"] { expect join(name, name) == "OK 0 2\n" }
-    scenario()
-  })
-}
-
-// Starts the server again with these options, and only signs in the operator.
-pub fn restart_with(options: Str) {
-  start("{arguments} {options}".words().map(word => Text(word)))
-  for connection in ["ann", "a", "b", "c"] { close(connection) }
-  expect send("ann", "OPERATOR {token("ann")}\n") == "OK\n"
-}
 
 // Sends on the named connection, which stays open, and returns what arrives within a second.
 pub fn send(connection: Str, request: [u8]) -> Text {
@@ -36,6 +10,14 @@ pub fn send(connection: Str, request: [u8]) -> Text {
 }
 
 pub fn join(connection: Str, name: Str) -> Text { send(connection, "JOIN {token(name)}\n") }
+
+// Closes the connection that has the worker's name, and joins on a new one of that name.
+pub fn rejoin(name: Str) -> Text {
+  close(name)
+  join(name, name)
+}
+
+pub fn sign_in_operator(connection: Str) -> Text { send(connection, "OPERATOR {token("ann")}\n") }
 
 // Sends a request, and returns the reply's line, followed by its parameters as text.
 pub fn read_version(
@@ -53,6 +35,11 @@ pub fn read_version(
 
 pub fn pull(connection: Str, clock: Int, format: Format = :f32) -> Text {
   read_version(connection, "PULL {clock} {format.name}\n", format)
+}
+
+// Returns what the worker pulls for the clock at which it comes back.
+pub fn rejoin_and_pull(name: Str) -> Text {
+  pull(name, rejoin(name).words().get(1)?.to_int() else panic("the worker can't join"))
 }
 
 pub fn parameters(connection: Str, format: Format = :f32) -> Text {
@@ -84,3 +71,5 @@ pub fn remove(name: Str) -> Text { send("ann", "REMOVE {name}\n") }
 pub fn status() -> Text { send("ann", "STATUS\n") }
 
 pub fn health() -> Text { send("ann", "HEALTH\n") }
+
+pub fn take_checkpoint() -> Text { send("ann", "CHECKPOINT\n") }

@@ -2,8 +2,9 @@
 import tasks
 import server/listener
 import server/scenarios { close, set_disk_fault, wait, write_bytes }
-import ./clients { arguments, push_request, send, token }
+import ./clients { push_request, send, token }
 import ./main
+import ./servers { Setup, tokens_of }
 import ./talk
 
 const room = 6
@@ -22,10 +23,14 @@ fn small_main() -> u8 {
 }
 
 fn with_small_server(scenario: fn()) {
-  workers = "WORKER_TOKENS=a:{token("a")},b:{token("b")}"
-  operators = "OPERATOR_TOKENS=a:{token("operator-a")},ann:{token("ann")}"
-  settings: List<Str> = [workers, operators, "--staleness=0"] + arguments.words().list()
-  scenarios.run(small_main, settings: settings, scenario)
+  setup = Setup {
+    worker_tokens: tokens_of("a b"),
+    operator_tokens: "a:{token("operator-a")},ann:{token("ann")}",
+    staleness: 0,
+  }
+
+  settings = setup.settings()
+  scenarios.run(small_main, settings: settings.map(setting => setting[..]), scenario)
 }
 
 // Returns false if the server is full.

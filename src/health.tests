@@ -1,9 +1,8 @@
 // What HEALTH says of each worker, and so what counts as silence. A request takes 0.1 seconds here,
 // and one that gets no reply takes a second.
 import server/scenarios { close, wait, write_bytes }
-import ./clients {
-  alive, health, join, pull, push, push_request, remove, restart_with, send, token, with_server,
-}
+import ./clients { alive, health, join, pull, push, push_request, remove, send }
+import ./servers { Setup, restart, start_server, tokens_of, with_machine, with_server }
 
 fn health_of(name: Str) -> Text {
   health().lines().first_where(line => line.starts_with("{name} ")) else panic("it isn't listed")
@@ -12,8 +11,7 @@ fn health_of(name: Str) -> Text {
 test "HEALTH has every configured worker, in byte order, silent since the start" with scenarios {
   with_server(() => {
     wait(10s)
-    pairs = ["b", "a9", "_", "a10", "B"].map(name => "{name}:{token(name)}")
-    restart_with("--staleness 0 WORKER_TOKENS={pairs.join(",")}")
+    restart(Setup { worker_tokens: tokens_of("b a9 _ a10 B"), staleness: 0 })
     wait(2s)
     expect remove("_") == "OK\n"
     expect remove("B") == "OK\n"
@@ -84,8 +82,8 @@ test "a request that begins behind another one counts at once" with scenarios {
 }
 
 test "a worker isn't silent, or waiting, while its parameters are being sent" with scenarios {
-  with_server(() => {
-    restart_with("--staleness 0 --parameters 100000")
+  with_machine(() => {
+    start_server(Setup { parameters: 100_000, staleness: 0 })
     expect join("large", "a") == "OK 0 100000\n"
     expect write_bytes("large", each("PULL 0 f32\n", "PARAMETERS f32\n"), 0s).bytes().is_empty()
     wait(10s)
@@ -110,7 +108,7 @@ test "nothing on a replaced connection counts" with scenarios {
 }
 
 test "a worker is waiting for just as long as the bound holds its pull back" with scenarios {
-  with_server(staleness: 0, () => {
+  with_server(Setup { staleness: 0 }, () => {
     expect push("a", 0, [1.0, 1.0]) == "OK 1\n"
     expect health_of("a") == "a connected 1 0"
     expect pull("a", 1) == ""

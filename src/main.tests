@@ -6,9 +6,10 @@ import server/scenarios {
   read_file_bytes, run_command, send_sigterm, set_disk_fault, start, wait, write_bytes, write_file,
 }
 import ./clients {
-  arguments, join, operator_tokens, pull, push, push_request, receive_version, remove, send, status,
-  token, with_server, worker_tokens,
+  join, pull, push, push_request, receive_version, rejoin_and_pull, remove, send, sign_in_operator,
+  status, take_checkpoint, token,
 }
+import ./servers { Setup, restart, start_server, with_machine, with_server }
 import ./vectors
 
 // Takes a worker from clock 0 to clock 2, where its pull has to wait for the others.
@@ -25,8 +26,8 @@ fn expect_last_reply(connection: Str, request: [u8], expected: Str) {
   expect reply.is_closed()
 }
 
-fn expect_exit(command: Str, code: Int, message: Str) {
-  outcome = run_command(command)
+fn expect_exit(setup: Setup, code: Int, message: Str) {
+  outcome = run_command(setup.command())
   expect outcome.exit_code == code
   expect outcome.stderr.contains(message)
 }
@@ -68,9 +69,8 @@ test "only an operator's token signs in an operator" with scenarios {
 
 // Starts a server with these tokens for worker a and operator ann, and signs in with both.
 fn expect_tokens_work(of_worker: Str, of_operator: Str) {
-  settings: List<Text> = ["WORKER_TOKENS=a:{of_worker}", "OPERATOR_TOKENS=ann:{of_operator}"]
-  all: List<Str> = settings.map(text => text[..]) + arguments.words().list() + ["--staleness=0"]
-  scenarios.run(main, settings: all, () => {
+  with_machine(() => {
+    start(Setup { worker_tokens: "a:{of_worker}", operator_tokens: "ann:{of_operator}" }.settings())
     expect send("a", "JOIN {of_worker}\n") == "OK 0 2\n"
     expect send("ann", "OPERATOR {of_operator}\n") == "OK\n"
   })
@@ -82,9 +82,9 @@ test "a token may be a phrase, or have colons" with scenarios {
 }
 
 test "a token in the JSON form may have a colon after a space" with scenarios {
-  with_server(() => {
-    start([`WORKER_TOKENS={"change me:aaaaaaaa":"a"}`])
-    expect send("a again", "JOIN change me:aaaaaaaa\n") == "OK 0 2\n"
+  with_machine(() => {
+    start_server(Setup { worker_tokens: `{"change me:aaaaaaaa":"a"}` })
+    expect send("a", "JOIN change me:aaaaaaaa\n") == "OK 0 2\n"
   })
 }
 
@@ -166,8 +166,8 @@ test "a worker may compute for hours between requests" with scenarios {
 }
 
 test "a pull that's being sent is cut off only if its own worker joins again" with scenarios {
-  with_server(() => {
-    start("{arguments} --staleness 1 --parameters 100000".words().map(word => Text(word)))
+  with_machine(() => {
+    start_server(Setup { parameters: 100_000 })
     for name in ["a", "b"] {
       expect join("{name} large", name) == "OK 0 100000\n"
       expect write_bytes("{name} large", "PULL 0 f32\n", 0s).bytes().is_empty()
@@ -258,7 +258,7 @@ test "a worker that's too far ahead waits until the slowest one catches up" with
 }
 
 test "with a staleness of 0, workers go in step" with scenarios {
-  with_server(staleness: 0, () => {
+  with_server(Setup { staleness: 0 }, () => {
     // The push is answered although the pull behind it waits.
     expect send("a", concat([push_request(0, [6.0, 0.0]), "PULL 1 f32\n"])) == "OK 1\n"
     expect push("b", 0, [0.0, 0.0]) == "OK 1\n"
@@ -330,11 +330,11 @@ test "a connection is closed after 24 hours of silence between requests" with sc
 test "signing in again doesn't change when an operator's earlier connection ends" with scenarios {
   with_server(() => {
     for connection in ["silent", "used"] {
-      expect send(connection, "OPERATOR {token("ann")}\n") == "OK\n"
+      expect sign_in_operator(connection) == "OK\n"
       wait(10h)
     }
 
-    expect send("latest", "OPERATOR {token("ann")}\n") == "OK\n"
+    expect sign_in_operator("latest") == "OK\n"
     expect send("used", "CHECKPOINT\n") == "OK 0\n"
     wait(4h - 1m)
     expect not is_closed("silent")
@@ -349,9 +349,7 @@ test "signing in again doesn't change when an operator's earlier connection ends
 
 test "an operator's request that falls silent for a minute ends its connection" with scenarios {
   with_server(() => {
-    if each(false, true) {
-      expect send("ann again", "OPERATOR {token("ann")}\n") == "OK\n"
-    }
+    if each(false, true) { expect sign_in_operator("ann again") == "OK\n" }
 
     expect send("ann", "STA") == ""
     wait(57s)
@@ -458,15 +456,6 @@ fn finish_clock(clock: Int, values: [F32]) {
   for name in ["a", "b", "c"] { expect push(name, clock, values) == "OK {clock + 1}\n" }
 }
 
-fn take_checkpoint() -> Text { send("ann", "CHECKPOINT\n") }
-
-// Returns what a worker pulls from a server that has just started.
-fn resumed_version() -> Text {
-  close("a")
-  clock = join("a", "a").words().get(1)?.to_int() else panic("the worker can't join")
-  pull("a", clock)
-}
-
 test "a restart resumes from the newest checkpoint, with every worker at its clock" with scenarios {
   with_server(() => {
     for clock in 0..10 {
@@ -479,9 +468,9 @@ test "a restart resumes from the newest checkpoint, with every worker at its clo
     expect remove("c") == "OK\n"
     expect push("b", 10, [7.0, 7.0]) == "OK 11\n"
     power_loss()
-    start([])
-    expect resumed_version() == "OK 10 8 [-5, 10]"
-    expect send("x", "OPERATOR {token("ann")}\nSTATUS\n") == "OK\nOK 10 3\na 10 -\nb 10 -\nc 10 -\n"
+    restart()
+    expect rejoin_and_pull("a") == "OK 10 8 [-5, 10]"
+    expect status() == "OK 10 3\na 10 -\nb 10 -\nc 10 -\n"
   })
 }
 
@@ -495,8 +484,8 @@ test "whatever fails, a confirmed checkpoint isn't lost" with scenarios {
     }))
 
     power_loss()
-    start([])
-    resumed = resumed_version()
+    restart()
+    resumed = rejoin_and_pull("a")
     expect resumed == "OK 2 8 [-2, -2]"
       or (resumed == "OK 1 8 [-1, -1]" and not replies.has("OK\nOK 2\n"))
   })
@@ -510,8 +499,8 @@ test "whatever fails, a checkpoint that races a clock holds one whole version" w
       simulate(() => tasks.all(() => take_checkpoint(), () => push("c", 1, [2.0, 2.0])))
 
     power_loss()
-    start([])
-    resumed = resumed_version()
+    restart()
+    resumed = rejoin_and_pull("a")
     match confirmed {
       "OK 1\n" => expect resumed == "OK 1 8 [-1, -1]"
       "OK 2\n" => expect resumed == "OK 2 8 [-2, -2]"
@@ -555,8 +544,8 @@ test "a restart clears away a checkpoint that a crash interrupted" with scenario
     kill()
     set_disk_fault(:ok)
     expect count_files_containing("SSP1") == 2
-    start([])
-    expect resumed_version() == "OK 0 8 [0, 0]"
+    restart()
+    expect rejoin_and_pull("a") == "OK 0 8 [0, 0]"
     expect count_files_containing("SSP1") == 1
   })
 }
@@ -583,16 +572,15 @@ test "parameters that have diverged are neither sent nor saved" with scenarios {
 test "the server won't start on a folder in use, or on a checkpoint that's wrong" with scenarios {
   with_server(() => {
     expect take_checkpoint() == "OK 0\n"
-    command = "{arguments} --staleness 1"
-    expect_exit(command, 1, "another server")
+    expect_exit(Setup {}, 1, "another server")
     kill()
-    expect_exit(command.replace("--parameters 2", "--parameters 3"), 2, "has 2")
+    expect_exit(Setup { parameters: 3 }, 2, "has 2")
 
     file = read_file_bytes("saved/version-0.checkpoint") else panic("it was saved")
     write_file("saved/version-1.checkpoint", file)
-    expect_exit(command, 1, "holds version 0")
+    expect_exit(Setup {}, 1, "holds version 0")
     write_file("saved/version-1.checkpoint", file[..file.size - 4])
-    expect_exit(command, 1, "is damaged")
+    expect_exit(Setup {}, 1, "is damaged")
   })
 }
 
@@ -625,24 +613,20 @@ test "the log has each worker's loss, each removal and each clock's averages" wi
 // ## Starting and stopping
 
 test "training starts from the initial parameters, unless there's a checkpoint" with scenarios {
-  with_server(() => {
+  with_machine(() => {
     write_file("initial", vectors.encode([3.0, -4.0], :f32) else panic("they're finite"))
-    start("{arguments} --staleness 1 --initial initial".words().map(word => Text(word)))
-    expect resumed_version() == "OK 0 8 [3, -4]"
-    for name in ["b", "c"] {
-      close(name)
-      expect join(name, name) == "OK 0 2\n"
-    }
-
+    start_server(Setup { options: "--initial initial" })
+    for name in ["a", "b", "c"] { expect join(name, name) == "OK 0 2\n" }
+    expect pull("a", 0) == "OK 0 8 [3, -4]"
     finish_clock(0, [2.0, 2.0])
-    expect send("x", "OPERATOR {token("ann")}\nCHECKPOINT\n") == "OK\nOK 1\n"
-    start([])
-    expect resumed_version() == "OK 1 8 [2, -5]"
+    expect take_checkpoint() == "OK 1\n"
+    restart()
+    expect rejoin_and_pull("a") == "OK 1 8 [2, -5]"
   })
 }
 
 test "bad options stop the server from starting" with scenarios {
-  scenarios.run(main, autostart: false, settings: [worker_tokens, operator_tokens], () => {
+  with_machine(() => {
     write_file("short", [0, 0, 0, 0])
     write_file("nan", [0, 0, 0, 0, 0, 0, 0xc0, 0x7f])
     (option, message) = each(
@@ -659,28 +643,28 @@ test "bad options stop the server from starting" with scenarios {
       ("--worker-timeout 2 --min-workers 4", "from 1 to 3"),
       ("--min-workers 2", "needs --worker-timeout"),
     )
-    expect_exit("{arguments} --staleness 1 {option}", 2, message)
+    expect_exit(Setup { options: option }, 2, message)
   })
 }
 
 test "bad tokens stop the server from starting" with scenarios {
-  scenarios.run(main, autostart: false, () => {
-    tokens = each(
-      "",
-      "WORKER_TOKENS=a:{token("ann")}",
-      "WORKER_TOKENS=a:{token("a")},b:{token("a")}",
-      "WORKER_TOKENS=a/b:{token("a")}",
-      "WORKER_TOKENS={token("a")}==:a",  // The name and the token are the wrong way around.
-      "WORKER_TOKENS={"a".repeat(65)}:{token("a")}",
+  with_machine(() => {
+    worker_tokens = each<Text?>(
+      none,
+      "a:{token("ann")}",
+      "a:{token("a")},b:{token("a")}",
+      "a/b:{token("a")}",
+      "{token("a")}==:a",  // The name and the token are the wrong way around.
+      "{"a".repeat(65)}:{token("a")}",
     )
-    outcome = run_command("{tokens} {operator_tokens} {arguments} --staleness 1")
+    outcome = run_command(Setup { worker_tokens }.command())
     expect outcome.exit_code == 2
     expect not outcome.stderr.contains(token(""))
   })
 }
 
 test "a token of under 16 bytes stops the server from starting" with scenarios {
-  scenarios.run(main, autostart: false, settings: [worker_tokens, operator_tokens], () => {
+  with_machine(() => {
     setting = each("WORKER_TOKENS", "OPERATOR_TOKENS")
     tokens = each(
       "ann:4821",
@@ -689,7 +673,7 @@ test "a token of under 16 bytes stops the server from starting" with scenarios {
       "a:0123456789abcdef,b:0123456789abcde",
       "0123456789abcdef0123:a",  // The name and the token are the wrong way around.
     )
-    outcome = run_command("{setting}={tokens} {arguments} --staleness 1")
+    outcome = run_command(servers.setup_with(setting, tokens).command())
     expect outcome.exit_code == 2
     expect outcome.stdout == ""
     expect outcome.stderr.contains(setting) and outcome.stderr.contains("16 bytes")
@@ -698,10 +682,10 @@ test "a token of under 16 bytes stops the server from starting" with scenarios {
 }
 
 test "pairs with no comma between them stop the server from starting" with scenarios {
-  scenarios.run(main, autostart: false, settings: [worker_tokens, operator_tokens], () => {
+  with_machine(() => {
     setting = each("WORKER_TOKENS", "OPERATOR_TOKENS")
     pairs = "a:change-me-aaaaaaaa{each(" ", ";", "; ")}b:change-me-bbbbbbbb"
-    outcome = run_command("{setting}='{pairs}' {arguments} --staleness 1")
+    outcome = run_command(servers.setup_with(setting, pairs).command())
     expect outcome.exit_code == 2
     expect outcome.stdout == ""
     expect outcome.stderr.contains(setting) and outcome.stderr.contains("commas between them")
@@ -710,23 +694,23 @@ test "pairs with no comma between them stop the server from starting" with scena
 }
 
 test "a refusal to start never prints a token, wherever it was put" with scenarios {
-  scenarios.run(main, autostart: false, () => {
+  with_machine(() => {
     secret = token("a") + each("==", "/", "é", "x".repeat(64))
     form = each("S", "S:N", "b:Nb,S:N", "a:S,S:N", "a:S,b:S", "a:S,", "a:b:S,:")
     value = form.replace("S", secret).replace("N", each("a", "long-enough-to-be-a-token"))
-    outcome = run_command("WORKER_TOKENS={value} {operator_tokens} {arguments} --staleness 1")
+    outcome = run_command(Setup { worker_tokens: value }.command())
     expect outcome.exit_code == 2
     expect not (outcome.stdout + outcome.stderr).contains(token(""))
   })
 }
 
 test "the server won't start on a port that's in use" with scenarios {
-  with_server(() => expect_exit("{arguments} --staleness 1 --checkpoints other", 1, "8090"))
+  with_server(() => expect_exit(Setup { options: "--checkpoints other" }, 1, "8090"))
 }
 
 test "a shutdown doesn't wait for an idle client" with scenarios {
   with_server(() => {
-    expect send("ann again", "OPERATOR {token("ann")}\n") == "OK\n"
+    expect sign_in_operator("ann again") == "OK\n"
     since = checkpoint()
     send_sigterm()
     expect since.exit_codes() == [0]

@@ -2,26 +2,18 @@
 // and the rate is 1.
 import server/scenarios { checkpoint, count_files_containing, wait, write_bytes, write_file }
 import ./clients {
-  alive, join, parameters, pull, push, receive_version, remove, restart_with, send, status, token,
-  with_server,
+  alive, join, parameters, pull, push, receive_version, remove, send, sign_in_operator, status,
 }
+import ./servers { Setup, start_server, tokens_of, with_machine, with_server }
 import ./vectors { Format }
 
-const usual: Text = "--staleness 1 --learning-rate 1 WORKER_TOKENS=a:{token("a")},b:{token("b")}"
+const usual: Setup = Setup { worker_tokens: tokens_of("a b"), rate: 1.0 }
 
 // Only the operator signs in.
 fn starting_from(values: [F32], scenario: fn()) {
-  with_server(() => {
+  with_machine(() => {
     write_file("initial", vectors.encode(values, :f32) else panic("they're finite"))
-    restart_with("{usual} --initial initial")
-    scenario()
-  })
-}
-
-fn with_both_joined(options: Str = "", size: Int = 2, scenario: fn()) {
-  with_server(() => {
-    restart_with("{usual} --parameters {size} {options}")
-    for name in ["a", "b"] { expect join(name, name) == "OK 0 {size}\n" }
+    start_server(Setup { ..usual, options: "--initial initial" })
     scenario()
   })
 }
@@ -44,7 +36,7 @@ test "an operator reads the parameters in either format, and leaves no trace" wi
 }
 
 test "workers and operators read the newest version, and change nothing" with scenarios {
-  with_both_joined(() => {
+  with_server(usual, () => {
     expect push("a", 0, [2.0, 4.0]) == "OK 1\n"
     expect parameters("a") == "OK 0 8 [0, 0]"
     expect push("b", 0, [4.0, 8.0]) == "OK 1\n"
@@ -62,7 +54,7 @@ test "workers and operators read the newest version, and change nothing" with sc
 }
 
 test "a reading neither waits nor ends a pull's wait" with scenarios {
-  with_both_joined(() => {
+  with_server(usual, () => {
     run_ahead()
     expect pull("a", 2) == ""
     for reader in ["ann", "b"] {
@@ -76,7 +68,7 @@ test "a reading neither waits nor ends a pull's wait" with scenarios {
 }
 
 test "a reading ends a worker's silence, until it has timed out" with scenarios {
-  with_both_joined(options: "--worker-timeout 2", () => {
+  with_server(Setup { ..usual, options: "--worker-timeout 2" }, () => {
     run_ahead()
     expect pull("a", 2) == ""
     for _ in 0..5 {
@@ -92,7 +84,7 @@ test "a reading ends a worker's silence, until it has timed out" with scenarios 
 }
 
 test "a reading is in order among the replies around it" with scenarios {
-  with_both_joined(() => {
+  with_server(usual, () => {
     expect send("ann", "REMOVE b\nPARAMETERS f16\nSTATUS\n")
       == "OK\nOK 0 4\n\0\0\0\0OK 0 1\na 0 -\n"
   })
@@ -101,7 +93,7 @@ test "a reading is in order among the replies around it" with scenarios {
 // The server's sends wait once 64 KB is unread, so most of this reply is sent after the pushes.
 test "the bytes are the named version's, though clocks are applied meanwhile" with scenarios {
   size = 100_000
-  with_both_joined(size: size, () => {
+  with_server(Setup { ..usual, parameters: size }, () => {
     expect write_bytes("ann", "PARAMETERS f32\n", 0s).bytes().is_empty()
     wait(1s)
     for clock in 0..3 {
@@ -116,14 +108,14 @@ test "the bytes are the named version's, though clocks are applied meanwhile" wi
 }
 
 test "a worker's reading is cut off only if that worker joins again" with scenarios {
-  with_both_joined(size: 100_000, () => {
+  with_server(Setup { ..usual, parameters: 100_000 }, () => {
     for reader in ["a", "b", "ann"] {
       expect write_bytes(reader, "PARAMETERS f32\n", 0s).bytes().is_empty()
     }
 
     wait(1s)
     expect join("a again", "a") == "OK 0 100000\n"
-    expect send("ann again", "OPERATOR {token("ann")}\n") == "OK\n"
+    expect sign_in_operator("ann again") == "OK\n"
     whole = concat(["OK 0 400000\n", List.filled(400_000, u8(0))])
     for reader in ["b", "ann"] { expect write_bytes(reader, "", 1s).bytes() == whole }
     cut_off = write_bytes("a", "", 1s)
@@ -135,7 +127,7 @@ test "a worker's reading is cut off only if that worker joins again" with scenar
 // ## Refusals
 
 test "a worker that's past the bound is refused at once, until it's within it" with scenarios {
-  with_both_joined(() => {
+  with_server(usual, () => {
     run_ahead()
     expect alive("a") == "OK\n"
     expect parameters("a", each(Format.all)) == "ERR too_far_ahead\n"
@@ -145,7 +137,7 @@ test "a worker that's past the bound is refused at once, until it's within it" w
 }
 
 test "a worker that's replaced or removed is refused as its ALIVE is" with scenarios {
-  with_both_joined(() => {
+  with_server(usual, () => {
     if each(false, true) { run_ahead() }
     expect join("a again", "a").starts_with("OK")
     expect parameters("a") == "ERR replaced\n"
@@ -167,7 +159,7 @@ test "a parameter that's too large for the format leaves the connection open" wi
 }
 
 test "PARAMETERS needs one known format, and a connection that has signed in" with scenarios {
-  with_both_joined(() => {
+  with_server(usual, () => {
     malformed = each("PARAMETERS\n", "PARAMETERS f64\n", "PARAMETERS f32 0\n")
     for (connection, request) in [("ann", malformed), ("a", malformed), ("x", "PARAMETERS f32\n")] {
       reply = write_bytes(connection, request, 1s)

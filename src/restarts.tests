@@ -4,51 +4,21 @@ import file_details
 import io
 import tasks
 import server/scenarios {
-  checkpoint, close, kill, main_host, power_loss, send_sigterm, set_disk_fault, start, write_bytes,
+  checkpoint, kill, main_host, power_loss, send_sigterm, set_disk_fault, write_bytes,
 }
 import ./clients {
-  arguments, join, operator_tokens, pull, push, push_request, receive_version, send, token,
+  join, pull, push, push_request, receive_version, rejoin, rejoin_and_pull, send, take_checkpoint,
 }
-import ./main
+import ./servers { Setup, restart, stop, tokens_of, with_server }
 
-fn with_lone_worker(scenario: fn()) {
-  command = "WORKER_TOKENS=a:{token("a")} {operator_tokens} {arguments}"
-  settings: List<Str> = command.words().list() + ["--staleness=0", "--learning-rate=1"]
-  scenarios.run(main.main, settings: settings, () => {
-    expect sign_in() == 0
-    scenario()
-  })
-}
-
-// Signs in the operator and the worker, and returns the worker's clock.
-fn sign_in() -> Int {
-  expect send("ann", "OPERATOR {token("ann")}\n") == "OK\n"
-  join("a", "a").words().get(1)?.to_int() else panic("the worker can't join")
-}
-
-// Starts the server again, and returns what the worker pulls from it.
-fn resume() -> Text {
-  start([])
-  for connection in ["ann", "a"] { close(connection) }
-  pull("a", sign_in())
-}
+const lone_worker: Setup = Setup { worker_tokens: tokens_of("a"), staleness: 0, rate: 1.0 }
 
 fn train(clock: Int) { expect push("a", clock, [1.0, 2.0]) == "OK {clock + 1}\n" }
-
-fn take_checkpoint() -> Text { send("ann", "CHECKPOINT\n") }
 
 fn rename(from: Path, to: Path) { main_host().run_function(() => io.rename(from, to, false)) }
 fn make_folder(path: Path) { main_host().run_function(() => io.make_folders(path, false)) }
 fn remove(path: Path) { main_host().run_function(() => io.remove_tree(path, false)) }
 fn names_in(path: Path) -> List<Text> { main_host().run_function(() => io.list_names(path)) }
-
-// Sends SIGTERM, and returns the exit code.
-fn stop() -> Int {
-  since = checkpoint()
-  send_sigterm()
-  [exit_code] = since.exit_codes() else panic("it didn't exit")
-  exit_code
-}
 
 fn disk_changes() -> Int { main_host().edit_disk(disk => disk.changes_tried) }
 
@@ -61,37 +31,39 @@ fn expect_stop_writes_nothing() {
 // ## Stopping
 
 test "a stop saves the newest version" with scenarios {
-  with_lone_worker(() => {
+  with_server(lone_worker, () => {
     for clock in 0..5 { train(clock) }
     since = checkpoint()
     expect stop() == 0
     expect since.was_logged("checkpoint saved version=5")
     expect names_in("saved") == ["version-5.checkpoint"]
-    expect resume() == "OK 5 8 [-5, -10]"
+    restart()
+    expect rejoin_and_pull("a") == "OK 5 8 [-5, -10]"
   })
 }
 
 test "a stop saves no open gradient, and no version that it started from" with scenarios {
-  with_lone_worker(() => {
+  with_server(lone_worker, () => {
     expect_stop_writes_nothing()
-    start(["WORKER_TOKENS=a:{token("a")},b:{token("b")}"])
-    for name in ["a", "b"] { expect join("{name} 1", name) == "OK 0 2\n" }
-    expect push("a 1", 0, [2.0, 4.0]) == "OK 1\n"
-    expect push("b 1", 0, [4.0, 8.0]) == "OK 1\n"
-    expect push("a 1", 1, [1.0, 1.0]) == "OK 2\n"
-    expect pull("a 1", 2) == ""
+    restart(Setup { ..lone_worker, worker_tokens: tokens_of("a b") })
+    expect rejoin("a") == "OK 0 2\n"
+    expect join("b", "b") == "OK 0 2\n"
+    expect push("a", 0, [2.0, 4.0]) == "OK 1\n"
+    expect push("b", 0, [4.0, 8.0]) == "OK 1\n"
+    expect push("a", 1, [1.0, 1.0]) == "OK 2\n"
+    expect pull("a", 2) == ""
     expect stop() == 0
-    expect receive_version("a 1") == "ERR stopping\n"
+    expect receive_version("a") == "ERR stopping\n"
 
-    start([])
-    for name in ["a", "b"] { expect join("{name} 2", name) == "OK 1 2\n" }
-    expect pull("a 2", 1) == "OK 1 8 [-3, -6]"
+    restart()
+    for name in ["a", "b"] { expect rejoin(name) == "OK 1 2\n" }
+    expect pull("a", 1) == "OK 1 8 [-3, -6]"
     expect_stop_writes_nothing()
   })
 }
 
 test "a stop fails if the parameters have overflowed, and keeps the way back" with scenarios {
-  with_lone_worker(() => {
+  with_server(lone_worker, () => {
     train(0)
     expect take_checkpoint() == "OK 1\n"
     for clock in 1..3 { expect push("a", clock, [3e38, 1.0]) == "OK {clock + 1}\n" }
@@ -99,12 +71,13 @@ test "a stop fails if the parameters have overflowed, and keeps the way back" wi
     expect stop() == 1
     expect since.was_logged("the parameters overflowed")
     expect names_in("saved") == ["version-1.checkpoint"]
-    expect resume() == "OK 1 8 [-1, -2]"
+    restart()
+    expect rejoin_and_pull("a") == "OK 1 8 [-1, -2]"
   })
 }
 
 test "whatever fails, a stop that exits with 0 keeps each clock that raced it" with scenarios {
-  with_lone_worker(() => {
+  with_server(lone_worker, () => {
     train(0)
     since = checkpoint()
     (replies, _) = simulate(
@@ -117,7 +90,8 @@ test "whatever fails, a stop that exits with 0 keeps each clock that raced it" w
     was_clean = since.exit_codes() == [0]
     applied = 1 + since.log_lines().count(line => line.contains("clock applied"))
     power_loss()
-    resumed = resume()
+    restart()
+    resumed = rejoin_and_pull("a")
     if was_clean {
       expect applied >= 1 + replies.count("OK")
       expect resumed == "OK {applied} 8 [{-applied}, {-2 * applied}]"
@@ -130,7 +104,7 @@ test "whatever fails, a stop that exits with 0 keeps each clock that raced it" w
 // ## A folder that's moved
 
 test "a checkpoint is refused while the folder isn't in its place" with scenarios {
-  with_lone_worker(() => {
+  with_server(lone_worker, () => {
     train(0)
     expect take_checkpoint() == "OK 1\n"
     rename("saved", "archive")
@@ -146,7 +120,8 @@ test "a checkpoint is refused while the folder isn't in its place" with scenario
     rename("archive", "saved")
     expect take_checkpoint() == "OK 2\n"
     kill()
-    expect resume() == "OK 2 8 [-2, -4]"
+    restart()
+    expect rejoin_and_pull("a") == "OK 2 8 [-2, -4]"
   })
 }
 
@@ -208,7 +183,8 @@ fn Run.expect_reply(edit self, reply: Str, began_in_place: Bool) {
 
 fn Run.expect_resumed(edit self, version: Int) {
   @move(:home)
-  expect resume() == "OK {version} 8 [{-version}, {-2 * version}]"
+  restart()
+  expect rejoin_and_pull("a") == "OK {version} 8 [{-version}, {-2 * version}]"
   @version = version
   @saved = version
   @confirmed = version
@@ -272,7 +248,7 @@ fn Run.take_step(edit self, step: Step) {
 
 test "a restart has what was confirmed, and all that a clean stop had" (steps: Steps)
     with scenarios {
-  with_lone_worker(() => {
+  with_server(lone_worker, () => {
     var run = Run {}
     for step in steps { run.take_step(step) }
     run.take_step(each(Step.crash, :stop))

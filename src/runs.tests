@@ -2,7 +2,8 @@
 import sim
 import tasks
 import server/scenarios { becomes_true, write_bytes_until }
-import ./clients { pull, push_request, remove, status, with_server }
+import ./clients { pull, push_request, remove, status }
+import ./servers { Setup, with_server }
 import ./vectors
 
 with scenarios, Witness = Sightings {}
@@ -58,7 +59,7 @@ fn work(name: Str, clock_count: Int, share: F32, pause: Duration) -> List<(Int, 
 // counted twice changes the mean. They push their clock for the second, which shows one that's
 // misplaced.
 fn expect_bound_and_right_versions(staleness: Int, clocks_of_c: Int) {
-  with_server(staleness: staleness, () => {
+  with_server(Setup { staleness }, () => {
     seen = sim.always(
       () => Witness.keeps_bound(staleness),
       () => simulate(only: [], () => {

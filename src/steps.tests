@@ -1,7 +1,8 @@
 // Compares the whole server with a model, over drawn steps that are taken one at a time.
-import server/scenarios { close, power_loss, send_sigterm, start, wait, write_bytes }
-import ./clients { health, send, token, with_server }
+import server/scenarios { close, power_loss, send_sigterm, wait, write_bytes }
+import ./clients { health }
 import ./server_model { Client, Request, ServerModel, perform, receive }
+import ./servers { Setup, restart, with_server }
 import ./slow_model { Who }
 import ./timeout_model { Limits, TimeoutModel }
 
@@ -134,10 +135,8 @@ fn Comparison.join_again(edit self, who: Who) {
   @ask(:join(Client { who, number: @model.latest[who] + 1 }))
 }
 
-fn Comparison.restart(edit self) {
-  start([])
-  close("ann")
-  expect send("ann", "OPERATOR {token("ann")}\n") == "OK\n"
+// The server has just been started again, so the models go back to what was saved.
+fn Comparison.follow_restart(edit self) {
   @waiting.clear()
   @timing.waiting_since.clear()
   @replaced.clear()
@@ -193,18 +192,20 @@ fn Comparison.take_step(edit self, step: Step) {
     }
     :power_loss => {
       power_loss()
-      @restart()
+      restart()
+      @follow_restart()
     }
     :stop => {
       send_sigterm()
       @saved_version_count = @model.training.versions.size
-      @restart()
+      restart()
+      @follow_restart()
     }
   }
 }
 
 test "the server agrees with the model" (staleness: SmallStaleness, steps: Steps) with scenarios {
-  with_server(staleness: staleness, () => {
+  with_server(Setup { staleness }, () => {
     var comparison = Comparison.new(staleness, none)
     for step in steps {
       comparison.take_step(step)
@@ -216,7 +217,7 @@ test "the server agrees with the model" (staleness: SmallStaleness, steps: Steps
 
 test "so does one with time-outs" (staleness: SmallStaleness, minimum: Minimum, steps: TimedSteps)
     with scenarios {
-  with_server(staleness: staleness, options: "--worker-timeout 3 --min-workers {minimum}", () => {
+  with_server(Setup { staleness, options: "--worker-timeout 3 --min-workers {minimum}" }, () => {
     var comparison = Comparison.new(staleness, Limits { timeout: 3s, min_workers: minimum })
     for (step, seconds) in steps {
       comparison.take_step(step)

@@ -1,9 +1,8 @@
 // Starts the real main with drawn tokens, in each form that their settings may take.
 import json
-import shlex
 import server/scenarios { start_command }
-import ./clients { arguments, operator_tokens, send, worker_tokens }
-import ./main
+import ./clients { send }
+import ./servers { Setup, with_machine }
 
 // Some of these mean something in a setting, and some take several bytes.
 table Filler | text: Str {
@@ -53,13 +52,14 @@ fn setting_value(form: Form, tokens: [Text]) -> Text {
 
 test "the server starts exactly when every token has 16 bytes" (workers: Role, operators: Role)
     with scenarios {
-  scenarios.run(main.main, autostart: false, () => {
+  with_machine(() => {
     (of_workers, of_operators) = (workers.texts("ABC"), operators.texts("DEF"))
-    server = start_command(
-      "WORKER_TOKENS={shlex.quote(setting_value(workers.form, of_workers))} "
-        + "OPERATOR_TOKENS={shlex.quote(setting_value(operators.form, of_operators))} "
-        + "{arguments} --staleness 0"
-    )
+    setup = Setup {
+      worker_tokens: setting_value(workers.form, of_workers),
+      operator_tokens: setting_value(operators.form, of_operators),
+    }
+
+    server = start_command(setup.command())
     exit_code = server.wait_for_exit(1s)
     if (of_workers + of_operators).all(token => token.size >= 16) {
       expect exit_code is none
@@ -108,7 +108,7 @@ fn reads_as_two_pairs(pieces: [Piece]) -> Bool {
 
 test "a list of pairs is refused, or lets in everyone on it" (pairs: TypedPairs, of_workers: Bool)
     with scenarios {
-  scenarios.run(main.main, autostart: false, settings: [worker_tokens, operator_tokens], () => {
+  with_machine(() => {
     var list = "", tokens = List<Text>()
     for index, (joint, pieces) in pairs {
       token = "change-me-{pieces.map(piece => piece.text).join("")}-number-{index}"
@@ -117,7 +117,7 @@ test "a list of pairs is refused, or lets in everyone on it" (pairs: TypedPairs,
     }
 
     setting = if of_workers { "WORKER_TOKENS" } else { "OPERATOR_TOKENS" }
-    server = start_command("{setting}={shlex.quote(list)} {arguments} --staleness 0")
+    server = start_command(servers.setup_with(setting, list).command())
     if server.wait_for_exit(1s) is some(exit_code) {
       expect exit_code == 2
       expect server.stderr().contains(setting) and server.stderr().contains("commas")

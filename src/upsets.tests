@@ -4,8 +4,8 @@
 import concurrency_check { Call, Timing }
 import tasks
 import server/scenarios { checkpoint, close, set_disk_fault }
-import ./clients { with_server }
 import ./server_model { Client, Request, ServerModel, perform }
+import ./servers { Setup, with_server }
 import ./slow_model { Who }
 
 const clocks_per_run = 3
@@ -101,7 +101,7 @@ fn expect_the_model_explains(staleness: Int, calls: List<Calls>) {
 }
 
 test "the model explains a run with any plot" (plot: Plot) with scenarios {
-  with_server(staleness: plot.staleness, () => {
+  with_server(Setup { staleness: plot.staleness }, () => {
     expect_the_model_explains(plot.staleness, play(plot))
   })
 }
@@ -109,7 +109,7 @@ test "the model explains a run with any plot" (plot: Plot) with scenarios {
 // Each of these plots is tried in many orders of the tasks, and checks that it has what it's for.
 
 fn simulate_plot(plot: Plot, check: fn(List<Calls>)) {
-  with_server(staleness: plot.staleness, () => {
+  with_server(Setup { staleness: plot.staleness }, () => {
     calls = simulate(only: [], () => play(plot))
     check(calls)
     expect_the_model_explains(plot.staleness, calls)

@@ -4,11 +4,16 @@ import sim
 import tasks
 import server/scenarios { Checkpoint, checkpoint, close, main_host, move_clock, wait, write_bytes }
 import ./clients {
-  alive, health, join, push, push_request, read_version, receive_version, remove, restart_with,
-  send, status, token, with_server,
+  alive, health, join, push, push_request, read_version, receive_version, rejoin, remove, send,
+  status, take_checkpoint, token,
 }
+import ./servers { Setup, restart, start_server, tokens_of, with_machine, with_server }
 
-const usual = "--staleness 0 --learning-rate 1 --worker-timeout 2"
+const usual: Setup = Setup { staleness: 0, rate: 1.0, options: "--worker-timeout 2" }
+
+fn usual_with_minimum(count: Int) -> Setup {
+  Setup { ..usual, options: "{usual.options} --min-workers {count}" }
+}
 
 // Returns the time at which the pull began.
 fn begin_waiting(connection: Str, clock: Int) -> MonotonicTime {
@@ -37,7 +42,7 @@ fn expect_version_at(time: MonotonicTime, version: Str) {
 // ## Timing out
 
 test "a silent worker times out with no further request, and can come back" with scenarios {
-  with_server(options: usual, () => {
+  with_server(usual, () => {
     began = stall()
     since = checkpoint()
     expect_version_at(began + 2s, "OK 1 8 [-3, -6]")
@@ -65,7 +70,7 @@ test "a silent worker times out with no further request, and can come back" with
 }
 
 test "ALIVE keeps a worker's place" with scenarios {
-  with_server(options: usual, () => {
+  with_server(usual, () => {
     _ = stall()
     for _ in 0..5 {
       wait(1s)
@@ -78,7 +83,7 @@ test "ALIVE keeps a worker's place" with scenarios {
 }
 
 test "ALIVE on a replaced connection doesn't, and is still told that it's replaced" with scenarios {
-  with_server(options: usual, () => {
+  with_server(usual, () => {
     expect join("c again", "c") == "OK 0 2\n"
     began = stall()
     for second in 0..3 {
@@ -92,7 +97,7 @@ test "ALIVE on a replaced connection doesn't, and is still told that it's replac
 }
 
 test "a worker doesn't time out during a slow push" with scenarios {
-  with_server(options: usual, () => {
+  with_server(usual, () => {
     _ = stall()
     request = push_request(0, [6.0, 12.0])
     expect send("c", request[..request.size - 4]) == ""
@@ -103,7 +108,7 @@ test "a worker doesn't time out during a slow push" with scenarios {
 }
 
 test "a run that was paused loses nobody, even as it goes on" with scenarios {
-  with_server(options: usual, () => {
+  with_server(usual, () => {
     wait(5.5s)
     expect health() == "OK 0 3\na connected 0 5\nb connected 0 5\nc connected 0 5\n"
     wait_until(stall() + 1s)
@@ -113,7 +118,7 @@ test "a run that was paused loses nobody, even as it goes on" with scenarios {
 }
 
 test "only a worker at the slowest clock times out, and its gradients count" with scenarios {
-  with_server(options: "{usual} --staleness 1 --min-workers 1", () => {
+  with_server(Setup { ..usual_with_minimum(1), staleness: 1 }, () => {
     expect push("c", 0, [6.0, 12.0]) == "OK 1\n"
     close("c")
     for clock in 0..2 { expect push("a", clock, [2.0, 4.0]) == "OK {clock + 1}\n" }
@@ -136,11 +141,11 @@ test "only a worker at the slowest clock times out, and its gradients count" wit
 }
 
 test "a restart makes a worker live again, until it times out again" with scenarios {
-  with_server(options: usual, () => {
+  with_server(usual, () => {
     expect_version_at(stall() + 2s, "OK 1 8 [-3, -6]")
-    expect send("ann", "CHECKPOINT\n") == "OK 1\n"
-    restart_with(usual)
-    for name in ["a", "b"] { expect join(name, name) == "OK 1 2\n" }
+    expect take_checkpoint() == "OK 1\n"
+    restart()
+    for name in ["a", "b"] { expect rejoin(name) == "OK 1 2\n" }
     expect push("a", 1, [2.0, 4.0]) == "OK 2\n"
     expect push("b", 1, [4.0, 8.0]) == "OK 2\n"
     expect_version_at(begin_waiting("a", 2) + 2s, "OK 2 8 [-6, -12]")
@@ -148,7 +153,7 @@ test "a restart makes a worker live again, until it times out again" with scenar
 }
 
 test "without --worker-timeout, nobody times out" with scenarios {
-  with_server(staleness: 0, () => {
+  with_server(Setup { staleness: 0 }, () => {
     wait_until(stall() + 5.5s)
     expect receive_version("a") == ""
     expect health() == "OK 0 3\na waiting 1 0\nb connected 1 5\nc connected 0 5\n"
@@ -162,8 +167,8 @@ fn warnings(since: Checkpoint) -> List<Text> {
 }
 
 test "the minimum keeps a worker until another joins, but doesn't limit REMOVE" with scenarios {
-  with_server(() => {
-    restart_with(usual)
+  with_machine(() => {
+    start_server(usual)
     since = checkpoint()
     expect join("a", "a") == "OK 0 2\n"
     expect push("a", 0, [2.0, 4.0]) == "OK 1\n"
@@ -189,7 +194,7 @@ test "the minimum keeps a worker until another joins, but doesn't limit REMOVE" 
 }
 
 test "the log warns of the minimum once for each clock" with scenarios {
-  with_server(options: "{usual} --min-workers 3", () => {
+  with_server(usual_with_minimum(3), () => {
     since = checkpoint()
     for clock in 0..2 {
       expect push("a", clock, [1.0, 1.0]) == "OK {clock + 1}\n"
@@ -211,7 +216,7 @@ test "the log warns of the minimum once for each clock" with scenarios {
 }
 
 test "the longest silent goes first" with scenarios {
-  with_server(options: usual, () => {
+  with_server(usual, () => {
     expect alive("b") == "OK\n"
     expect push("a", 0, [2.0, 4.0]) == "OK 1\n"
     wait_until(begin_waiting("a", 1) + 3s)
@@ -220,10 +225,9 @@ test "the longest silent goes first" with scenarios {
 }
 
 test "ties go in byte order, until half of the workers are left, rounded up" with scenarios {
-  with_server(() => {
+  with_machine(() => {
     (names, left) = each(("a", "a"), ("a b", "a"), ("a b C _", "a b"), ("a b10 b9 b2 B", "a b2 b9"))
-    pairs = names.words().map(name => "{name}:{token(name)}")
-    restart_with("{usual} WORKER_TOKENS={pairs.join(",")}")
+    start_server(Setup { ..usual, worker_tokens: tokens_of(names) })
     expect join("a", "a") == "OK 0 2\n"
     expect push("a", 0, [2.0, 4.0]) == "OK 1\n"
     _ = clients.pull("a", 1)
@@ -235,7 +239,7 @@ test "ties go in byte order, until half of the workers are left, rounded up" wit
 // ## Odd times, and races
 
 test "nobody times out for a pull that has ended" with scenarios {
-  with_server(options: "{usual} --min-workers 1", () => {
+  with_server(usual_with_minimum(1), () => {
     wait_until(stall() + 1.5s)
     match each(0..3) {
       0 => close("a")
@@ -249,13 +253,13 @@ test "nobody times out for a pull that has ended" with scenarios {
 }
 
 test "the longest time-out outlasts the worker's connection" with scenarios {
-  with_server(options: "{usual} --worker-timeout 86400", () => {
+  with_server(Setup { ..usual, options: "--worker-timeout 86400" }, () => {
     expect_version_at(stall() + 24h, "OK 1 8 [-3, -6]")
   })
 }
 
 test "a change of the date makes no time-out early or late" with scenarios {
-  with_server(options: usual, () => {
+  with_server(usual, () => {
     began = stall()
     move_clock(each(-1h, 1h))
     expect_version_at(began + 2s, "OK 1 8 [-3, -6]")
@@ -263,7 +267,7 @@ test "a change of the date makes no time-out early or late" with scenarios {
 }
 
 test "a server that was paused reads what came meanwhile before it judges" with scenarios {
-  with_server(options: usual, () => {
+  with_server(usual, () => {
     _ = stall()
     main_host().pause(10s)
     wait(1s)
@@ -275,7 +279,7 @@ test "a server that was paused reads what came meanwhile before it judges" with 
 }
 
 test "a push that races its worker's time-out counts if it gets OK, and only then" with scenarios {
-  with_server(options: "{usual} --min-workers 1", () => {
+  with_server(usual_with_minimum(1), () => {
     wait_until(stall() + 1.9s)
     (pushed, version) = simulate(
       only: [],
@@ -295,7 +299,7 @@ test "a push that races its worker's time-out counts if it gets OK, and only the
 }
 
 test "a REMOVE that races a time-out takes the worker once" with scenarios {
-  with_server(options: "{usual} --min-workers 1", () => {
+  with_server(usual_with_minimum(1), () => {
     wait_until(stall() + 1.9s)
     removed = simulate(only: [], () => {
       _ = tasks.sleep(50ms * Sim.below(8))
@@ -319,7 +323,7 @@ test "a JOIN that arrives in time counts, however long it waits and whoever else
   sent_ahead: Size?,
   delay: Tenths,
 ) with scenarios {
-  with_server(options: usual, () => {
+  with_server(usual, () => {
     line = "JOIN {token("c")}\n"
     ahead = sent_ahead.map(count => count % line.size)
     if ahead is some(count) { _ = write_bytes("c again", line.bytes[..count], 1ms) }
