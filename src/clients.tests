@@ -9,6 +9,17 @@ pub fn send(connection: Str, request: [u8]) -> Text {
   write_bytes(connection, request, 1s).bytes().utf8_lossy()
 }
 
+// Expects this reply and nothing more, and then the end of the connection.
+pub fn expect_last_reply(connection: Str, request: [u8], expected: Str) {
+  reply = write_bytes(connection, request, 1s)
+  expect reply.bytes().utf8_lossy() == expected
+  expect reply.is_closed()
+}
+
+pub fn is_closed(connection: Str) -> Bool { write_bytes(connection, "", 10ms).is_closed() }
+
+// ## Requests
+
 pub fn join(connection: Str, name: Str) -> Text { send(connection, "JOIN {token(name)}\n") }
 
 // Closes the connection that has the worker's name, and joins on a new one of that name.
@@ -73,3 +84,20 @@ pub fn status() -> Text { send("ann", "STATUS\n") }
 pub fn health() -> Text { send("ann", "HEALTH\n") }
 
 pub fn take_checkpoint() -> Text { send("ann", "CHECKPOINT\n") }
+
+// ## Steps of training
+
+// Workers a, b and c each push this gradient.
+pub fn finish_clock(clock: Int, values: [F32]) {
+  for name in ["a", "b", "c"] { expect push(name, clock, values) == "OK {clock + 1}\n" }
+}
+
+// Worker a pushes (1, 2), which finishes the clock if it's the only worker.
+pub fn train_alone(clock: Int) { expect push("a", clock, [1.0, 2.0]) == "OK {clock + 1}\n" }
+
+// Takes a worker from clock 0 to clock 2, where its pull has to wait for the others if s is 1.
+pub fn push_until_pull_waits(name: Str) {
+  expect push(name, 0, [6.0, 0.0]) == "OK 1\n"
+  expect push(name, 1, [0.0, 6.0]) == "OK 2\n"
+  expect pull(name, 2) == ""
+}

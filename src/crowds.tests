@@ -34,14 +34,14 @@ fn with_small_server(scenario: fn()) {
 }
 
 // Returns false if the server is full.
-fn sign_in(connection: Str, person: Person) -> Bool {
+fn try_to_sign_in(connection: Str, person: Person) -> Bool {
   reply = send(connection, "{person.greeting} {token(person.secret)}\n")
   expect reply == person.welcome or reply == "ERR try_later\n"
   reply == person.welcome
 }
 
 // The server has nothing to say to a connection that's between requests, even when it closes it.
-fn is_closed(connection: Str) -> Bool {
+fn has_made_way(connection: Str) -> Bool {
   reply = write_bytes(connection, "", 1ms)
   expect reply.bytes().is_empty()
   reply.is_closed()
@@ -53,7 +53,7 @@ const first_status = "OK 0 2\na 0 -\nb 0 -\n"
 // that could make way has done so.
 fn poll_for_a_while() {
   for _ in 0..2 * room {
-    expect sign_in("poll at {Clock.now()}", :operator_ann)
+    expect try_to_sign_in("poll at {Clock.now()}", :operator_ann)
     wait(2s)
   }
 }
@@ -62,20 +62,20 @@ fn poll_for_a_while() {
 
 test "a connection doesn't make way while it waits for a reply, but does after it" with scenarios {
   with_small_server(() => {
-    for connection in ["earlier", "later"] { expect sign_in(connection, :operator_ann) }
+    for connection in ["earlier", "later"] { expect try_to_sign_in(connection, :operator_ann) }
     set_disk_fault(:slow(1m))
     expect send("earlier", "STATUS\nCHECKPOINT\n") == first_status
     poll_for_a_while()
     expect write_bytes("earlier", "", 1h).bytes() == "OK 0\n"
     poll_for_a_while()
-    expect is_closed("earlier")
+    expect has_made_way("earlier")
   })
 }
 
 test "an operator's connection doesn't make way partway through a request" with scenarios {
   with_small_server(() => {
-    expect sign_in("earlier", :operator_ann)
-    if each(false, true) { expect sign_in("later", :operator_ann) }
+    expect try_to_sign_in("earlier", :operator_ann)
+    if each(false, true) { expect try_to_sign_in("later", :operator_ann) }
     wait(10s)
     expect send("earlier", "STA") == ""
     poll_for_a_while()
@@ -89,7 +89,7 @@ test "a latest connection keeps its place however slowly its request arrives" wi
       (Person.worker_a, push_request(0, [2.0, 4.0]), "OK 1\n"),
       (Person.operator_a, concat(["STATUS\n"]), first_status),
     )
-    expect sign_in("slow", person)
+    expect try_to_sign_in("slow", person)
     for byte in request[..request.size - 1] {
       expect send("slow", [byte]) == ""
       poll_for_a_while()
@@ -101,14 +101,17 @@ test "a latest connection keeps its place however slowly its request arrives" wi
 
 test "a request that races a newcomer is answered, or else isn't carried out" with scenarios {
   with_small_server(() => {
-    expect sign_in("earlier", :operator_ann)
+    expect try_to_sign_in("earlier", :operator_ann)
     wait(10s)
-    for person in Person.all { expect sign_in(person.name, person) }
+    for person in Person.all { expect try_to_sign_in(person.name, person) }
     wait(10s)
-    expect sign_in("the last place", :worker_a)
+    expect try_to_sign_in("the last place", :worker_a)
     (reply, _) = simulate(
       only: [],
-      () => tasks.all(() => send("earlier", "REMOVE b\n"), () => sign_in("newcomer", :operator_a)),
+      () => tasks.all(
+        () => send("earlier", "REMOVE b\n"),
+        () => try_to_sign_in("newcomer", :operator_a),
+      ),
     )
 
     expect (reply, send("operator_ann", "STATUS\n")) is ("OK\n", "OK 0 1\na 0 -\n")
@@ -125,14 +128,14 @@ test "however many checkpoints wait for the disk, workers get in and are answere
   with_small_server(() => {
     set_disk_fault(if hangs { :stalled("saved") } else { :slow(20s) })
     for index in 0..count {
-      if sign_in("checkpoint {index}", :operator_ann) {
+      if try_to_sign_in("checkpoint {index}", :operator_ann) {
         expect send("checkpoint {index}", "CHECKPOINT\n") is "" | "ERR try_later\n"
       }
     }
 
     wait(3s)
-    for person in [Person.worker_a, :worker_b] { expect sign_in(person.name, person) }
-    expect sign_in("takeover", :worker_a)
+    for person in [Person.worker_a, :worker_b] { expect try_to_sign_in(person.name, person) }
+    expect try_to_sign_in("takeover", :worker_a)
     for connection in ["takeover", "worker_b"] {
       expect clients.pull(connection, 0) == "OK 0 8 [0, 0]"
       expect clients.push(connection, 0, [2.0, 4.0]) == "OK 1\n"
@@ -178,10 +181,10 @@ fn Crowd.sign_in(edit self, person: Person) {
   connection = "connection {@attempts}"
   was_full = @callers.size == room
   must_get_in = not was_full or @callers.any(caller => caller.must_make_way())
-  got_in = sign_in(connection, person)
+  got_in = try_to_sign_in(connection, person)
   expect got_in or not must_get_in
 
-  closed = @callers.filter(caller => is_closed(caller.connection))
+  closed = @callers.filter(caller => has_made_way(caller.connection))
   expect closed.size == if was_full and got_in { 1 } else { 0 }
   expect closed.all(caller => caller.may_make_way())
   @callers.retain(caller => not closed.has(caller))

@@ -6,31 +6,11 @@ import server/scenarios {
   read_file_bytes, run_command, send_sigterm, set_disk_fault, start, wait, write_bytes, write_file,
 }
 import ./clients {
-  join, pull, push, push_request, receive_version, rejoin_and_pull, remove, send, sign_in_operator,
-  status, take_checkpoint, token,
+  expect_last_reply, finish_clock, is_closed, push_until_pull_waits, join, pull, push, push_request,
+  receive_version, rejoin_and_pull, remove, send, sign_in_operator, status, take_checkpoint, token,
 }
-import ./servers { Setup, restart, start_server, with_machine, with_server }
+import ./servers { Setup, expect_exit, restart, start_server, with_machine, with_server }
 import ./vectors
-
-// Takes a worker from clock 0 to clock 2, where its pull has to wait for the others.
-fn run_ahead(name: Str) {
-  expect push(name, 0, [6.0, 0.0]) == "OK 1\n"
-  expect push(name, 1, [0.0, 6.0]) == "OK 2\n"
-  expect pull(name, 2) == ""
-}
-
-// Expects this reply and nothing more, and then the end of the connection.
-fn expect_last_reply(connection: Str, request: [u8], expected: Str) {
-  reply = write_bytes(connection, request, 1s)
-  expect reply.bytes().utf8_lossy() == expected
-  expect reply.is_closed()
-}
-
-fn expect_exit(setup: Setup, code: Int, message: Str) {
-  outcome = run_command(setup.command())
-  expect outcome.exit_code == code
-  expect outcome.stderr.contains(message)
-}
 
 // ## Signing in
 
@@ -246,8 +226,8 @@ test "parameters that are too large for 16 bits can only be pulled in 32" with s
 
 test "a worker that's too far ahead waits until the slowest one catches up" with scenarios {
   with_server(() => {
-    run_ahead("a")
-    run_ahead("b")
+    push_until_pull_waits("a")
+    push_until_pull_waits("b")
     wait(5m)
     expect pull("c", 0) == "OK 0 8 [0, 0]"
     expect receive_version("a") == ""
@@ -271,8 +251,8 @@ test "with a staleness of 0, workers go in step" with scenarios {
 test "a worker that disconnects still holds the others back, and can carry on" with scenarios {
   with_server(() => {
     close("c")
-    run_ahead("a")
-    run_ahead("b")
+    push_until_pull_waits("a")
+    push_until_pull_waits("b")
     close("b")
     expect join("c", "c") == "OK 0 2\n"
     expect receive_version("a") == ""
@@ -285,7 +265,7 @@ test "a worker that disconnects still holds the others back, and can carry on" w
 
 test "a waiting pull ends when its worker joins again" with scenarios {
   with_server(() => {
-    run_ahead("a")
+    push_until_pull_waits("a")
     expect join("a again", "a") == "OK 2 2\n"
     expect receive_version("a") == "ERR replaced\n"
     expect pull("a again", 2) == ""
@@ -294,11 +274,9 @@ test "a waiting pull ends when its worker joins again" with scenarios {
 
 // ## Time limits
 
-fn is_closed(connection: Str) -> Bool { write_bytes(connection, "", 10ms).is_closed() }
-
 test "a pull waits for days, and its worker can carry on afterward" with scenarios {
   with_server(() => {
-    run_ahead("a")
+    push_until_pull_waits("a")
     wait(72h)
     expect receive_version("a") == ""
     for name in ["b", "c"] {
@@ -416,8 +394,8 @@ test "a connection that doesn't sign in is closed after a minute" with scenarios
 
 test "removing the slowest worker applies the clocks that waited for it" with scenarios {
   with_server(() => {
-    run_ahead("a")
-    run_ahead("b")
+    push_until_pull_waits("a")
+    push_until_pull_waits("b")
     expect remove("c") == "OK\n"
     expect receive_version("a") == "OK 2 8 [-3, -3]"
     expect receive_version("b") == "OK 2 8 [-3, -3]"
@@ -428,7 +406,7 @@ test "removing the slowest worker applies the clocks that waited for it" with sc
 
 test "a removed worker's waiting pull ends, and its open gradients don't count" with scenarios {
   with_server(() => {
-    run_ahead("a")
+    push_until_pull_waits("a")
     expect remove("a") == "OK\n"
     expect receive_version("a") == "ERR not_live\n"
     expect push("a", 2, [1.0, 1.0]) == "ERR not_live\n"
@@ -451,10 +429,6 @@ test "a removed worker comes back at the slowest clock, even if nobody was left"
 }
 
 // ## Checkpoints
-
-fn finish_clock(clock: Int, values: [F32]) {
-  for name in ["a", "b", "c"] { expect push(name, clock, values) == "OK {clock + 1}\n" }
-}
 
 test "a restart resumes from the newest checkpoint, with every worker at its clock" with scenarios {
   with_server(() => {
@@ -720,7 +694,7 @@ test "a shutdown doesn't wait for an idle client" with scenarios {
 
 test "a shutdown ends a waiting pull without giving it parameters" with scenarios {
   with_server(() => {
-    run_ahead("a")
+    push_until_pull_waits("a")
     since = checkpoint()
     send_sigterm()
     expect since.exit_codes() == [0]

@@ -1,26 +1,16 @@
 // What a restart finds, whatever has happened to the server and its folder. There's one worker, s
 // is 0 and the rate is 1.
 import file_details
-import io
 import tasks
 import server/scenarios {
   checkpoint, kill, main_host, power_loss, send_sigterm, set_disk_fault, write_bytes,
 }
 import ./clients {
   join, pull, push, push_request, receive_version, rejoin, rejoin_and_pull, send, take_checkpoint,
+  train_alone,
 }
-import ./servers { Setup, restart, stop, tokens_of, with_server }
-
-const lone_worker: Setup = Setup { worker_tokens: tokens_of("a"), staleness: 0, rate: 1.0 }
-
-fn train(clock: Int) { expect push("a", clock, [1.0, 2.0]) == "OK {clock + 1}\n" }
-
-fn rename(from: Path, to: Path) { main_host().run_function(() => io.rename(from, to, false)) }
-fn make_folder(path: Path) { main_host().run_function(() => io.make_folders(path, false)) }
-fn remove(path: Path) { main_host().run_function(() => io.remove_tree(path, false)) }
-fn names_in(path: Path) -> List<Text> { main_host().run_function(() => io.list_names(path)) }
-
-fn disk_changes() -> Int { main_host().edit_disk(disk => disk.changes_tried) }
+import ./disk { delete, disk_changes, make_folder, names_in, rename }
+import ./servers { Setup, lone_worker, restart, stop, tokens_of, with_server }
 
 fn expect_stop_writes_nothing() {
   before = disk_changes()
@@ -32,7 +22,7 @@ fn expect_stop_writes_nothing() {
 
 test "a stop saves the newest version" with scenarios {
   with_server(lone_worker, () => {
-    for clock in 0..5 { train(clock) }
+    for clock in 0..5 { train_alone(clock) }
     since = checkpoint()
     expect stop() == 0
     expect since.was_logged("checkpoint saved version=5")
@@ -64,7 +54,7 @@ test "a stop saves no open gradient, and no version that it started from" with s
 
 test "a stop fails if the parameters have overflowed, and keeps the way back" with scenarios {
   with_server(lone_worker, () => {
-    train(0)
+    train_alone(0)
     expect take_checkpoint() == "OK 1\n"
     for clock in 1..3 { expect push("a", clock, [3e38, 1.0]) == "OK {clock + 1}\n" }
     since = checkpoint()
@@ -78,7 +68,7 @@ test "a stop fails if the parameters have overflowed, and keeps the way back" wi
 
 test "whatever fails, a stop that exits with 0 keeps each clock that raced it" with scenarios {
   with_server(lone_worker, () => {
-    train(0)
+    train_alone(0)
     since = checkpoint()
     (replies, _) = simulate(
       () => tasks.all(
@@ -105,16 +95,16 @@ test "whatever fails, a stop that exits with 0 keeps each clock that raced it" w
 
 test "a checkpoint is refused while the folder isn't in its place" with scenarios {
   with_server(lone_worker, () => {
-    train(0)
+    train_alone(0)
     expect take_checkpoint() == "OK 1\n"
     rename("saved", "archive")
     make_folder("saved")
-    train(1)
+    train_alone(1)
     since = checkpoint()
     expect take_checkpoint() == "ERR not_saved\n"
     expect since.was_logged("--checkpoints no longer leads to the folder")
     expect names_in("saved") == [] and names_in("archive") == ["version-1.checkpoint"]
-    remove("saved")
+    delete("saved")
     expect take_checkpoint() == "ERR not_saved\n"
 
     rename("archive", "saved")
@@ -157,7 +147,7 @@ type Run {
 }
 
 fn Run.move(edit self, to: Place) {
-  if @place is :linked | :replaced | :blocked { remove("saved") }
+  if @place is :linked | :replaced | :blocked { delete("saved") }
   if @place is not :home { rename("archive", "saved") }
   if to is not :home { rename("saved", "archive") }
   match to {
@@ -205,7 +195,7 @@ fn Run.take_step(edit self, step: Step) {
   began_in_place = @place.is_found
   match step {
     :train => {
-      train(@version)
+      train_alone(@version)
       @version += 1
     }
     :checkpoint => {
@@ -240,7 +230,7 @@ fn Run.take_step(edit self, step: Step) {
     }
     :delete_checkpoints => {
       @move(:home)
-      for name in names_in("saved") { remove("saved/{name}") }
+      for name in names_in("saved") { delete("saved/{name}") }
       @saved = 0
     }
   }

@@ -107,9 +107,14 @@ test "a run in step keeps the bound at every step, and each version is the right
   expect_bound_and_right_versions(0, clocks_per_run)
 }
 
-test "so does a run in step, in which a worker dies" { expect_bound_and_right_versions(0, 2) }
-test "so does a run with a staleness of 2" { expect_bound_and_right_versions(2, clocks_per_run) }
+test "a run in step keeps the bound and has the right versions when a worker dies" {
+  expect_bound_and_right_versions(0, 2)
+}
 
-test "so does a run with a staleness of 2, in which a worker dies" {
+test "a run with a staleness of 2 keeps the bound and has the right versions" {
+  expect_bound_and_right_versions(2, clocks_per_run)
+}
+
+test "a run with a staleness of 2 keeps the bound and has the right versions when a worker dies" {
   expect_bound_and_right_versions(2, 2)
 }

@@ -1,7 +1,7 @@
 // Starts, stops and restarts the real main on a simulated network, disk and clock, so that a wait
 // takes no time and a race can be repeated.
 import shlex
-import server/scenarios { checkpoint, close, send_sigterm, start }
+import server/scenarios { checkpoint, close, run_command, send_sigterm, start }
 import ./clients { join, sign_in_operator, token }
 import ./main
 
@@ -16,6 +16,9 @@ pub data Setup {
   rate: F64 = 0.5,
   options: Text = "",  // These come last, so they override the others.
 }
+
+// With `train_alone`, version v is (-v, -2v).
+pub const lone_worker: Setup = Setup { worker_tokens: tokens_of("a"), staleness: 0, rate: 1.0 }
 
 // Lists the usual token of each of these names, which have spaces between them.
 pub fn tokens_of(names: Str) -> Text { names.words().map(name => "{name}:{token(name)}").join(",") }
@@ -81,6 +84,13 @@ pub fn restart(setup: Setup? = none) {
   start(setup?.settings() else [])
   close("ann")
   expect sign_in_operator("ann") == "OK\n"
+}
+
+// Expects a server with this setup not to start, and to say why.
+pub fn expect_exit(setup: Setup, code: Int, message: Str) {
+  outcome = run_command(setup.command())
+  expect outcome.exit_code == code
+  expect outcome.stderr.contains(message)
 }
 
 // ## Stopping

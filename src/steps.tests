@@ -215,8 +215,11 @@ test "the server agrees with the model" (staleness: SmallStaleness, steps: Steps
   })
 }
 
-test "so does one with time-outs" (staleness: SmallStaleness, minimum: Minimum, steps: TimedSteps)
-    with scenarios {
+test "the server agrees with the model when workers can time out" (
+  staleness: SmallStaleness,
+  minimum: Minimum,
+  steps: TimedSteps,
+) with scenarios {
   with_server(Setup { staleness, options: "--worker-timeout 3 --min-workers {minimum}" }, () => {
     var comparison = Comparison.new(staleness, Limits { timeout: 3s, min_workers: minimum })
     for (step, seconds) in steps {

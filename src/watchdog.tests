@@ -82,7 +82,7 @@ test "ALIVE keeps a worker's place" with scenarios {
   })
 }
 
-test "ALIVE on a replaced connection doesn't, and is still told that it's replaced" with scenarios {
+test "ALIVE on a replaced connection is refused, and doesn't keep a worker's place" with scenarios {
   with_server(usual, () => {
     expect join("c again", "c") == "OK 0 2\n"
     began = stall()

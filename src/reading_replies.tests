@@ -1,5 +1,5 @@
-// PARAMETERS, through the real main. Unless a test says otherwise, the workers are a and b, s is 1
-// and the rate is 1.
+// What a worker or an operator gets for PARAMETERS. Unless a test says otherwise, the workers are a
+// and b, s is 1 and the rate is 1.
 import server/scenarios { checkpoint, count_files_containing, wait, write_bytes, write_file }
 import ./clients {
   alive, join, parameters, pull, push, receive_version, remove, send, sign_in_operator, status,
@@ -19,7 +19,7 @@ fn starting_from(values: [F32], scenario: fn()) {
 }
 
 // Takes worker a to clock 2, which is past the bound until b pushes.
-fn run_ahead() {
+fn push_past_bound() {
   for clock in 0..2 { expect push("a", clock, [2.0, 4.0]) == "OK {clock + 1}\n" }
 }
 
@@ -55,7 +55,7 @@ test "workers and operators read the newest version, and change nothing" with sc
 
 test "a reading neither waits nor ends a pull's wait" with scenarios {
   with_server(usual, () => {
-    run_ahead()
+    push_past_bound()
     expect pull("a", 2) == ""
     for reader in ["ann", "b"] {
       expect clients.read_version(reader, "PARAMETERS f32\n", timeout: 10ms) == "OK 0 8 [0, 0]"
@@ -69,7 +69,7 @@ test "a reading neither waits nor ends a pull's wait" with scenarios {
 
 test "a reading ends a worker's silence, until it has timed out" with scenarios {
   with_server(Setup { ..usual, options: "--worker-timeout 2" }, () => {
-    run_ahead()
+    push_past_bound()
     expect pull("a", 2) == ""
     for _ in 0..5 {
       expect parameters("b") == "OK 0 8 [0, 0]"
@@ -128,7 +128,7 @@ test "a worker's reading is cut off only if that worker joins again" with scenar
 
 test "a worker that's past the bound is refused at once, until it's within it" with scenarios {
   with_server(usual, () => {
-    run_ahead()
+    push_past_bound()
     expect alive("a") == "OK\n"
     expect parameters("a", each(Format.all)) == "ERR too_far_ahead\n"
     expect push("b", 0, [4.0, 8.0]) == "OK 1\n"
@@ -138,7 +138,7 @@ test "a worker that's past the bound is refused at once, until it's within it" w
 
 test "a worker that's replaced or removed is refused as its ALIVE is" with scenarios {
   with_server(usual, () => {
-    if each(false, true) { run_ahead() }
+    if each(false, true) { push_past_bound() }
     expect join("a again", "a").starts_with("OK")
     expect parameters("a") == "ERR replaced\n"
     expect remove("b") == "OK\n"
