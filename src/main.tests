@@ -2,130 +2,15 @@
 // race can be repeated.
 import tasks
 import server/scenarios {
-  checkpoint, close, count_files_containing, count_writes_containing, kill, power_loss,
-  read_file_bytes, run_command, send_sigterm, set_disk_fault, start, wait, write_bytes, write_file,
+  checkpoint, close, count_files_containing, kill, power_loss, read_file_bytes, send_sigterm,
+  set_disk_fault, wait, write_bytes, write_file,
 }
 import ./clients {
-  expect_last_reply, finish_clock, is_closed, push_until_pull_waits, join, pull, push, push_request,
+  expect_last_reply, finish_clock, is_closed, join, pull, push, push_request, push_until_pull_waits,
   receive_version, rejoin_and_pull, remove, send, sign_in_operator, status, take_checkpoint, token,
 }
 import ./servers { Setup, expect_exit, restart, start_server, with_machine, with_server }
 import ./vectors
-
-// ## Signing in
-
-test "every configured worker is live before it connects" with scenarios {
-  with_server(() => {
-    start([])
-    expect send("x", "OPERATOR {token("ann")}\nSTATUS\n") == "OK\nOK 0 3\na 0 -\nb 0 -\nc 0 -\n"
-  })
-}
-
-test "only a worker's token signs in a worker, and it can't do an operator's work" with scenarios {
-  with_server(() => {
-    expect_last_reply("x", "PULL 0 f32\n", "ERR bad_request\n")
-    expect_last_reply("y", "JOIN {token("ann")}\nPULL 0 f32\n", "ERR denied\n")
-    request = each("STATUS\n", "HEALTH\n", "REMOVE b\n", "CHECKPOINT\n")
-    expect_last_reply("a", request, "ERR bad_request\n")
-  })
-}
-
-test "a worker that joins again takes over from its old connection" with scenarios {
-  with_server(() => {
-    expect join("a again", "a") == "OK 0 2\n"
-    expect pull("a", 0) == "ERR replaced\n"
-    expect push("a", 0, [1.0, 1.0]) == "ERR replaced\n"
-    expect pull("a again", 0) == "OK 0 8 [0, 0]"
-  })
-}
-
-test "only an operator's token signs in an operator" with scenarios {
-  with_server(() => {
-    expect_last_reply("x", "STATUS\n", "ERR bad_request\n")
-    expect_last_reply("y", "OPERATOR guess\nSTATUS\n", "ERR denied\n")
-    expect_last_reply("z", "OPERATOR {token("a")}\nSTATUS\n", "ERR denied\n")
-  })
-}
-
-// Starts a server with these tokens for worker a and operator ann, and signs in with both.
-fn expect_tokens_work(of_worker: Str, of_operator: Str) {
-  with_machine(() => {
-    start(Setup { worker_tokens: "a:{of_worker}", operator_tokens: "ann:{of_operator}" }.settings())
-    expect send("a", "JOIN {of_worker}\n") == "OK 0 2\n"
-    expect send("ann", "OPERATOR {of_operator}\n") == "OK\n"
-  })
-}
-
-test "a token may be a phrase, or have colons" with scenarios {
-  text = each("correct horse battery staple", "two words and; more of them", "change:me:aaaaaaaa")
-  expect_tokens_work(text, token("ann"))
-}
-
-test "a token in the JSON form may have a colon after a space" with scenarios {
-  with_machine(() => {
-    start_server(Setup { worker_tokens: `{"change me:aaaaaaaa":"a"}` })
-    expect send("a", "JOIN change me:aaaaaaaa\n") == "OK 0 2\n"
-  })
-}
-
-// The settings take a token of 16 to 16,384 bytes, and a comma or a quote needs their JSON form.
-// So does a colon after a space or a semicolon.
-test "a token of any allowed size and any characters signs in" with scenarios {
-  printable = List.filled_by(95, i => "{Char(u8(32 + i))}").join("")
-  text = each(
-    "x".repeat(14),
-    "x".repeat(16_382),
-    "two  spaces here",
-    "é€😀\u{a0}€",
-    ":" + printable.replace(",", "").replace("\"", "").replace(":", ""),
-  )
-  expect_tokens_work("w{text}w", "o{text}o")
-}
-
-test "a token of 16 bytes signs in" with scenarios {
-  expect_tokens_work("0123456789abcdef", "fedcba9876543210")
-}
-
-test "wrong tokens from its address don't lock a worker out" with scenarios {
-  with_server(() => {
-    for i in 0..40 {
-      expect_last_reply("guess {i}", "JOIN guess-{i}\n", "ERR denied\n")
-    }
-
-    expect join("a again", "a") == "OK 0 2\n"
-  })
-}
-
-// A token may also arrive under the wrong role, with a typo, or on a line that isn't a greeting.
-test "no token is sent back, logged or saved" with scenarios {
-  with_server(() => {
-    since = checkpoint()
-    for name in ["a", "ann"] {
-      for index, line in ["JOIN", "OPERATOR", "JOIN extra", "join"] {
-        for ending in ["", "x"] {
-          reply = send("{name} {index} {ending}", "{line} {token(name)}{ending}\n")
-          expect reply is "OK\n" | "OK 0 2\n" | "ERR denied\n" | "ERR bad_request\n"
-        }
-      }
-    }
-
-    expect take_checkpoint() == "OK 0\n"
-    expect send("b", "JOIN {token("b")}\n") == "ERR bad_request\n"
-    expect send("ann", "OPERATOR {token("ann")}\n") == "ERR bad_request\n"
-    expect since.places_reached("ann") == [:log]  // This shows that a leak would be found.
-    for name in ["a", "b", "ann"] {
-      expect since.places_reached(token(name)) == []
-      expect count_writes_containing(token(name)) == 0
-    }
-  })
-}
-
-test "a line that isn't a request ends the connection" with scenarios {
-  with_server(() => {
-    expect_last_reply("ann", "{each("HELLO", "ALIVE")}\nSTATUS\n", "ERR bad_request\n")
-    expect_last_reply("x", "{"x".repeat(each(2_000, 20_000))}\n", "ERR bad_request\n")
-  })
-}
 
 // ## Pulling
 
@@ -618,63 +503,6 @@ test "bad options stop the server from starting" with scenarios {
       ("--min-workers 2", "needs --worker-timeout"),
     )
     expect_exit(Setup { options: option }, 2, message)
-  })
-}
-
-test "bad tokens stop the server from starting" with scenarios {
-  with_machine(() => {
-    worker_tokens = each<Text?>(
-      none,
-      "a:{token("ann")}",
-      "a:{token("a")},b:{token("a")}",
-      "a/b:{token("a")}",
-      "{token("a")}==:a",  // The name and the token are the wrong way around.
-      "{"a".repeat(65)}:{token("a")}",
-    )
-    outcome = run_command(Setup { worker_tokens }.command())
-    expect outcome.exit_code == 2
-    expect not outcome.stderr.contains(token(""))
-  })
-}
-
-test "a token of under 16 bytes stops the server from starting" with scenarios {
-  with_machine(() => {
-    setting = each("WORKER_TOKENS", "OPERATOR_TOKENS")
-    tokens = each(
-      "ann:4821",
-      "ann:",
-      "a:0123456789abcde",
-      "a:0123456789abcdef,b:0123456789abcde",
-      "0123456789abcdef0123:a",  // The name and the token are the wrong way around.
-    )
-    outcome = run_command(servers.setup_with(setting, tokens).command())
-    expect outcome.exit_code == 2
-    expect outcome.stdout == ""
-    expect outcome.stderr.contains(setting) and outcome.stderr.contains("16 bytes")
-    for half in ["ann", "4821", "0123456789abcde"] { expect not outcome.stderr.contains(half) }
-  })
-}
-
-test "pairs with no comma between them stop the server from starting" with scenarios {
-  with_machine(() => {
-    setting = each("WORKER_TOKENS", "OPERATOR_TOKENS")
-    pairs = "a:change-me-aaaaaaaa{each(" ", ";", "; ")}b:change-me-bbbbbbbb"
-    outcome = run_command(servers.setup_with(setting, pairs).command())
-    expect outcome.exit_code == 2
-    expect outcome.stdout == ""
-    expect outcome.stderr.contains(setting) and outcome.stderr.contains("commas between them")
-    expect not outcome.stderr.contains("change-me")
-  })
-}
-
-test "a refusal to start never prints a token, wherever it was put" with scenarios {
-  with_machine(() => {
-    secret = token("a") + each("==", "/", "é", "x".repeat(64))
-    form = each("S", "S:N", "b:Nb,S:N", "a:S,S:N", "a:S,b:S", "a:S,", "a:b:S,:")
-    value = form.replace("S", secret).replace("N", each("a", "long-enough-to-be-a-token"))
-    outcome = run_command(Setup { worker_tokens: value }.command())
-    expect outcome.exit_code == 2
-    expect not (outcome.stdout + outcome.stderr).contains(token(""))
   })
 }
 

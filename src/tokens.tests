@@ -1,8 +1,110 @@
-// Starts the real main with drawn tokens, in each form that their settings may take.
+// Which tokens the server starts with, in each form that their settings may take.
 import json
-import server/scenarios { start_command }
-import ./clients { send }
-import ./servers { Setup, with_machine }
+import server/scenarios { run_command, start, start_command }
+import ./clients { send, token }
+import ./servers { Setup, setup_with, start_server, with_machine }
+
+// ## Tokens that work
+
+// Starts a server with these tokens for worker a and operator ann, and signs in with both.
+fn expect_tokens_work(of_worker: Str, of_operator: Str) {
+  with_machine(() => {
+    start(Setup { worker_tokens: "a:{of_worker}", operator_tokens: "ann:{of_operator}" }.settings())
+    expect send("a", "JOIN {of_worker}\n") == "OK 0 2\n"
+    expect send("ann", "OPERATOR {of_operator}\n") == "OK\n"
+  })
+}
+
+test "a token may be a phrase, or have colons" with scenarios {
+  text = each("correct horse battery staple", "two words and; more of them", "change:me:aaaaaaaa")
+  expect_tokens_work(text, token("ann"))
+}
+
+test "a token in the JSON form may have a colon after a space" with scenarios {
+  with_machine(() => {
+    start_server(Setup { worker_tokens: `{"change me:aaaaaaaa":"a"}` })
+    expect send("a", "JOIN change me:aaaaaaaa\n") == "OK 0 2\n"
+  })
+}
+
+// The settings take a token of 16 to 16,384 bytes, and a comma or a quote needs their JSON form.
+// So does a colon after a space or a semicolon.
+test "a token of any allowed size and any characters signs in" with scenarios {
+  printable = List.filled_by(95, i => "{Char(u8(32 + i))}").join("")
+  text = each(
+    "x".repeat(14),
+    "x".repeat(16_382),
+    "two  spaces here",
+    "é€😀\u{a0}€",
+    ":" + printable.replace(",", "").replace("\"", "").replace(":", ""),
+  )
+  expect_tokens_work("w{text}w", "o{text}o")
+}
+
+test "a token of 16 bytes signs in" with scenarios {
+  expect_tokens_work("0123456789abcdef", "fedcba9876543210")
+}
+
+// ## Tokens that are refused
+
+test "bad tokens stop the server from starting" with scenarios {
+  with_machine(() => {
+    worker_tokens = each<Text?>(
+      none,
+      "a:{token("ann")}",
+      "a:{token("a")},b:{token("a")}",
+      "a/b:{token("a")}",
+      "{token("a")}==:a",  // The name and the token are the wrong way around.
+      "{"a".repeat(65)}:{token("a")}",
+    )
+    outcome = run_command(Setup { worker_tokens }.command())
+    expect outcome.exit_code == 2
+    expect not outcome.stderr.contains(token(""))
+  })
+}
+
+test "a token of under 16 bytes stops the server from starting" with scenarios {
+  with_machine(() => {
+    setting = each("WORKER_TOKENS", "OPERATOR_TOKENS")
+    tokens = each(
+      "ann:4821",
+      "ann:",
+      "a:0123456789abcde",
+      "a:0123456789abcdef,b:0123456789abcde",
+      "0123456789abcdef0123:a",  // The name and the token are the wrong way around.
+    )
+    outcome = run_command(setup_with(setting, tokens).command())
+    expect outcome.exit_code == 2
+    expect outcome.stdout == ""
+    expect outcome.stderr.contains(setting) and outcome.stderr.contains("16 bytes")
+    for half in ["ann", "4821", "0123456789abcde"] { expect not outcome.stderr.contains(half) }
+  })
+}
+
+test "pairs with no comma between them stop the server from starting" with scenarios {
+  with_machine(() => {
+    setting = each("WORKER_TOKENS", "OPERATOR_TOKENS")
+    pairs = "a:change-me-aaaaaaaa{each(" ", ";", "; ")}b:change-me-bbbbbbbb"
+    outcome = run_command(setup_with(setting, pairs).command())
+    expect outcome.exit_code == 2
+    expect outcome.stdout == ""
+    expect outcome.stderr.contains(setting) and outcome.stderr.contains("commas between them")
+    expect not outcome.stderr.contains("change-me")
+  })
+}
+
+test "a refusal to start never prints a token, wherever it was put" with scenarios {
+  with_machine(() => {
+    secret = token("a") + each("==", "/", "é", "x".repeat(64))
+    form = each("S", "S:N", "b:Nb,S:N", "a:S,S:N", "a:S,b:S", "a:S,", "a:b:S,:")
+    value = form.replace("S", secret).replace("N", each("a", "long-enough-to-be-a-token"))
+    outcome = run_command(Setup { worker_tokens: value }.command())
+    expect outcome.exit_code == 2
+    expect not (outcome.stdout + outcome.stderr).contains(token(""))
+  })
+}
+
+// ## Drawn tokens
 
 // Some of these mean something in a setting, and some take several bytes.
 table Filler | text: Str {
@@ -117,7 +219,7 @@ test "a list of pairs is refused, or lets in everyone on it" (pairs: TypedPairs,
     }
 
     setting = if of_workers { "WORKER_TOKENS" } else { "OPERATOR_TOKENS" }
-    server = start_command(servers.setup_with(setting, list).command())
+    server = start_command(setup_with(setting, list).command())
     if server.wait_for_exit(1s) is some(exit_code) {
       expect exit_code == 2
       expect server.stderr().contains(setting) and server.stderr().contains("commas")
