@@ -1,0 +1,28 @@
+// What the log says of a training run.
+import server/scenarios { checkpoint }
+import ./clients { push, remove }
+import ./servers { with_server }
+
+test "the log has each worker's loss, each removal and each clock's averages" with scenarios {
+  with_server(() => {
+    since = checkpoint()
+    expect push("a", 0, [2.0, 8.0], loss: 0.5) == "OK 1\n"
+    expect push("c", 0, [9.0, 9.0], loss: 9.0) == "OK 1\n"
+    expect remove("c") == "OK\n"
+    expect push("c", 1, [9.0, 9.0]) == "ERR not_live\n"
+    expect push("b", 0, [4.0, 0.0], loss: 2.5) == "OK 1\n"
+    expect push("b", 1, [0.0, 1.0], loss: 2.0) == "OK 2\n"
+    expect remove("a") == "OK\n"
+    expect since.log_lines() == [
+      `info: gradient pushed worker="a" clock=0 loss=0.5`,
+      `info: gradient pushed worker="c" clock=0 loss=9`,
+      `warn: worker removed worker="c" clock=1 dropped_gradients=1 operator="ann"`,
+      `warn: request refused worker="c" reason="not_live"`,
+      `info: gradient pushed worker="b" clock=0 loss=2.5`,
+      `info: clock applied clock=0 gradients=2 mean_loss=1.5 mean_gradient_norm=5`,
+      `info: gradient pushed worker="b" clock=1 loss=2`,
+      `warn: worker removed worker="a" clock=1 dropped_gradients=0 operator="ann"`,
+      `info: clock applied clock=1 gradients=1 mean_loss=2 mean_gradient_norm=1`,
+    ]
+  })
+}
