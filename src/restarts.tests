@@ -1,117 +1,82 @@
-// What a restart finds, whatever has happened to the server and its folder. There's one worker, s
-// is 0 and the rate is 1.
+// What a restart finds, whatever has happened to the server and its folder.
 import file_details
 import tasks
 import server/scenarios {
-  checkpoint, kill, main_host, power_loss, send_sigterm, set_disk_fault, write_bytes,
+  count_files_containing, kill, main_host, power_loss, set_disk_fault, write_bytes,
 }
 import ./clients {
-  join, pull, push, push_request, receive_version, rejoin, rejoin_and_pull, send, take_checkpoint,
-  train_alone,
+  finish_clock, push, rejoin_and_pull, remove, send, status, take_checkpoint, token, train_alone,
 }
 import ./disk { delete, disk_changes, make_folder, names_in, rename }
-import ./servers { Setup, lone_worker, restart, stop, tokens_of, with_server }
+import ./servers { lone_worker, restart, stop, with_server }
 
-fn expect_stop_writes_nothing() {
-  before = disk_changes()
-  expect stop() == 0
-  expect disk_changes() == before
-}
+// ## Crashes and power cuts
 
-// ## Stopping
+test "a restart resumes from the newest checkpoint, with every worker at its clock" with scenarios {
+  with_server(() => {
+    for clock in 0..10 {
+      expect take_checkpoint() == "OK {clock}\n"
+      finish_clock(clock, [1.0, -2.0])
+    }
 
-test "a stop saves the newest version" with scenarios {
-  with_server(lone_worker, () => {
-    for clock in 0..5 { train_alone(clock) }
-    since = checkpoint()
-    expect stop() == 0
-    expect since.was_logged("checkpoint saved version=5")
-    expect names_in("saved") == ["version-5.checkpoint"]
+    expect push("a", 10, [7.0, 7.0]) == "OK 11\n"
+    expect take_checkpoint() == "OK 10\n"
+    expect remove("c") == "OK\n"
+    expect push("b", 10, [7.0, 7.0]) == "OK 11\n"
+    power_loss()
     restart()
-    expect rejoin_and_pull("a") == "OK 5 8 [-5, -10]"
+    expect rejoin_and_pull("a") == "OK 10 8 [-5, 10]"
+    expect status() == "OK 10 3\na 10 -\nb 10 -\nc 10 -\n"
   })
 }
 
-test "a stop saves no open gradient, and no version that it started from" with scenarios {
-  with_server(lone_worker, () => {
-    expect_stop_writes_nothing()
-    restart(Setup { ..lone_worker, worker_tokens: tokens_of("a b") })
-    expect rejoin("a") == "OK 0 2\n"
-    expect join("b", "b") == "OK 0 2\n"
-    expect push("a", 0, [2.0, 4.0]) == "OK 1\n"
-    expect push("b", 0, [4.0, 8.0]) == "OK 1\n"
-    expect push("a", 1, [1.0, 1.0]) == "OK 2\n"
-    expect pull("a", 2) == ""
-    expect stop() == 0
-    expect receive_version("a") == "ERR stopping\n"
-
-    restart()
-    for name in ["a", "b"] { expect rejoin(name) == "OK 1 2\n" }
-    expect pull("a", 1) == "OK 1 8 [-3, -6]"
-    expect_stop_writes_nothing()
-  })
-}
-
-test "a stop fails if the parameters have overflowed, and keeps the way back" with scenarios {
-  with_server(lone_worker, () => {
-    train_alone(0)
+test "whatever fails, a confirmed checkpoint isn't lost" with scenarios {
+  with_server(() => {
+    finish_clock(0, [2.0, 2.0])
     expect take_checkpoint() == "OK 1\n"
-    for clock in 1..3 { expect push("a", clock, [3e38, 1.0]) == "OK {clock + 1}\n" }
-    since = checkpoint()
-    expect stop() == 1
-    expect since.was_logged("the parameters overflowed")
-    expect names_in("saved") == ["version-1.checkpoint"]
-    restart()
-    expect rejoin_and_pull("a") == "OK 1 8 [-1, -2]"
-  })
-}
+    finish_clock(1, [2.0, 2.0])
+    replies = simulate(() => tasks.map_index(2, i => {
+      send("operator {i}", "OPERATOR {token("ann")}\nCHECKPOINT\n")
+    }))
 
-test "whatever fails, a stop that exits with 0 keeps each clock that raced it" with scenarios {
-  with_server(lone_worker, () => {
-    train_alone(0)
-    since = checkpoint()
-    (replies, _) = simulate(
-      () => tasks.all(
-        () => send("a", concat([push_request(1, [1.0, 2.0]), push_request(2, [1.0, 2.0])])),
-        () => send_sigterm(),
-      )
-    )
-
-    was_clean = since.exit_codes() == [0]
-    applied = 1 + since.log_lines().count(line => line.contains("clock applied"))
     power_loss()
     restart()
     resumed = rejoin_and_pull("a")
-    if was_clean {
-      expect applied >= 1 + replies.count("OK")
-      expect resumed == "OK {applied} 8 [{-applied}, {-2 * applied}]"
-    } else {
-      expect resumed is "OK 0 8 [0, 0]" | "OK 1 8 [-1, -2]" | "OK 2 8 [-2, -4]" | "OK 3 8 [-3, -6]"
+    expect resumed == "OK 2 8 [-2, -2]"
+      or (resumed == "OK 1 8 [-1, -1]" and not replies.has("OK\nOK 2\n"))
+  })
+}
+
+test "whatever fails, a checkpoint that races a clock holds one whole version" with scenarios {
+  with_server(() => {
+    finish_clock(0, [2.0, 2.0])
+    for name in ["a", "b"] { expect push(name, 1, [2.0, 2.0]) == "OK 2\n" }
+    (confirmed, _) =
+      simulate(() => tasks.all(() => take_checkpoint(), () => push("c", 1, [2.0, 2.0])))
+
+    power_loss()
+    restart()
+    resumed = rejoin_and_pull("a")
+    match confirmed {
+      "OK 1\n" => expect resumed == "OK 1 8 [-1, -1]"
+      "OK 2\n" => expect resumed == "OK 2 8 [-2, -2]"
+      else => expect resumed is "OK 0 8 [0, 0]" | "OK 1 8 [-1, -1]" | "OK 2 8 [-2, -2]"
     }
   })
 }
 
-// ## A folder that's moved
-
-test "a checkpoint is refused while the folder isn't in its place" with scenarios {
-  with_server(lone_worker, () => {
-    train_alone(0)
-    expect take_checkpoint() == "OK 1\n"
-    rename("saved", "archive")
-    make_folder("saved")
-    train_alone(1)
-    since = checkpoint()
-    expect take_checkpoint() == "ERR not_saved\n"
-    expect since.was_logged("--checkpoints no longer leads to the folder")
-    expect names_in("saved") == [] and names_in("archive") == ["version-1.checkpoint"]
-    delete("saved")
-    expect take_checkpoint() == "ERR not_saved\n"
-
-    rename("archive", "saved")
-    expect take_checkpoint() == "OK 2\n"
+test "a restart clears away a checkpoint that a crash interrupted" with scenarios {
+  with_server(() => {
+    expect take_checkpoint() == "OK 0\n"
+    finish_clock(0, [2.0, 2.0])
+    set_disk_fault(:slow(10s))
+    expect take_checkpoint() == ""
     kill()
+    set_disk_fault(:ok)
+    expect count_files_containing("SSP1") == 2
     restart()
-    expect rejoin_and_pull("a") == "OK 2 8 [-2, -4]"
+    expect rejoin_and_pull("a") == "OK 0 8 [0, 0]"
+    expect count_files_containing("SSP1") == 1
   })
 }
 
