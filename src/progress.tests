@@ -1,7 +1,8 @@
 // What the log says of a training run.
 import server/scenarios { checkpoint }
-import ./clients { push, remove }
-import ./servers { with_server }
+import ./clients { join, parameters, push, remove }
+import ./disk { write_initial }
+import ./servers { Setup, lone_worker, start_server, with_machine, with_server }
 
 test "the log has each worker's loss, each removal and each clock's averages" with scenarios {
   with_server(() => {
@@ -24,5 +25,18 @@ test "the log has each worker's loss, each removal and each clock's averages" wi
       `warn: worker removed worker="a" clock=1 dropped_gradients=0 operator="ann"`,
       `info: clock applied clock=1 gradients=1 mean_loss=2 mean_gradient_norm=1`,
     ]
+  })
+}
+
+test "a worker's refused PARAMETERS is logged, and an operator's isn't" with scenarios {
+  with_machine(() => {
+    write_initial([70_000.0, 1.0])
+    start_server(Setup { ..lone_worker, options: "--initial initial" })
+    expect join("a", "a") == "OK 0 2\n"
+    since = checkpoint()
+    expect parameters("ann", :f16) == "ERR overflow\n"
+    expect since.log_lines() == []
+    expect parameters("a", :f16) == "ERR overflow\n"
+    expect since.log_lines() == [`warn: request refused worker="a" reason="overflow"`]
   })
 }

@@ -2,8 +2,11 @@
 // is 0.5.
 import tasks
 import server/scenarios { close }
-import ./clients { expect_last_reply, join, pull, push, push_request, remove, send, status }
-import ./servers { with_server }
+import ./clients {
+  expect_last_reply, join, pull, push, push_request, read_version, remove, send, status, token,
+}
+import ./servers { lone_worker, start_server, with_machine, with_server }
+import ./vectors
 
 test "a clock is applied once every worker has pushed for it" with scenarios {
   with_server(() => {
@@ -76,5 +79,18 @@ test "two processes that push as the same worker count once" with scenarios {
 
     expect replies.count(reply => reply == "OK 1\n") == 1
     expect pull("a", 1) == "OK 1 8 [-1, -1]"
+  })
+}
+
+test "a line may end with a carriage return and have extra spaces, but not be in lower case"
+    with scenarios {
+  with_machine(() => {
+    start_server(lone_worker)
+    expect send("a", "JOIN {token("a")}\r\n") == "OK 0 2\n"
+    gradient = vectors.encode([1.0, 2.0], :f32) else panic("they're finite")
+    expect send("a", concat(["PUSH  0  1e-3  f32  8\r\n", gradient])) == "OK 1\n"
+    expect read_version("a", "PULL 1 f32\r\n") == "OK 1 8 [-1, -2]"
+    expect status() == "OK 1 1\na 1 0.001\n"
+    expect_last_reply("a", "pull 1 f32\r\n", "ERR bad_request\n")
   })
 }

@@ -1,9 +1,10 @@
 // What a worker or an operator gets for PARAMETERS. Unless a test says otherwise, the workers are a
 // and b, s is 1 and the rate is 1.
-import server/scenarios { checkpoint, count_files_containing, wait, write_bytes, write_file }
+import server/scenarios { checkpoint, count_files_containing, wait, write_bytes }
 import ./clients {
   alive, join, parameters, pull, push, receive_version, remove, send, sign_in_operator, status,
 }
+import ./disk { write_initial }
 import ./servers { Setup, start_server, tokens_of, with_machine, with_server }
 import ./vectors { Format }
 
@@ -12,7 +13,7 @@ const usual: Setup = Setup { worker_tokens: tokens_of("a b"), rate: 1.0 }
 // Only the operator signs in.
 fn starting_from(values: [F32], scenario: fn()) {
   with_machine(() => {
-    write_file("initial", vectors.encode(values, :f32) else panic("they're finite"))
+    write_initial(values)
     start_server(Setup { ..usual, options: "--initial initial" })
     scenario()
   })

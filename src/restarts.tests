@@ -5,10 +5,11 @@ import server/scenarios {
   count_files_containing, kill, main_host, power_loss, set_disk_fault, write_bytes,
 }
 import ./clients {
-  finish_clock, push, rejoin_and_pull, remove, send, status, take_checkpoint, token, train_alone,
+  finish_clock, join, parameters, pull, push, rejoin, rejoin_and_pull, remove, send, status,
+  take_checkpoint, token, train_alone,
 }
 import ./disk { delete, disk_changes, make_folder, names_in, rename }
-import ./servers { lone_worker, restart, stop, with_server }
+import ./servers { Setup, lone_worker, restart, stop, tokens_of, with_server }
 
 // ## Crashes and power cuts
 
@@ -77,6 +78,41 @@ test "a restart clears away a checkpoint that a crash interrupted" with scenario
     restart()
     expect rejoin_and_pull("a") == "OK 0 8 [0, 0]"
     expect count_files_containing("SSP1") == 1
+  })
+}
+
+// ## Changes between a stop and a restart
+
+test "a restart may have other workers, another s and another rate" with scenarios {
+  with_server(Setup { worker_tokens: tokens_of("a b"), staleness: 0, rate: 1.0 }, () => {
+    expect push("a", 0, [2.0, 4.0]) == "OK 1\n"
+    expect push("b", 0, [4.0, 8.0]) == "OK 1\n"
+    expect stop() == 0
+    restart(Setup { worker_tokens: tokens_of("a c"), staleness: 1, rate: 0.5 })
+    expect rejoin("b") == "ERR denied\n"
+    expect rejoin("a") == "OK 1 2\n"
+    expect join("c", "c") == "OK 1 2\n"
+    expect push("a", 1, [2.0, 4.0]) == "OK 2\n"
+    expect pull("a", 2) == "OK 1 8 [-3, -6]"
+    expect push("c", 1, [6.0, 12.0]) == "OK 2\n"
+    expect pull("c", 2) == "OK 2 8 [-5, -10]"
+  })
+}
+
+test "a checkpoint that's renamed in its folder is passed over, and left alone" with scenarios {
+  with_server(lone_worker, () => {
+    train_alone(0)
+    expect take_checkpoint() == "OK 1\n"
+    for clock in 1..3 { train_alone(clock) }
+    expect stop() == 0
+    rename("saved/version-3.checkpoint", "saved/version-3.checkpoint.old")
+    restart()
+    expect rejoin("a") == "OK 1 2\n"
+    expect push("a", 1, [10.0, 20.0]) == "OK 2\n"
+    expect stop() == 0
+    restart()
+    expect parameters("ann") == "OK 2 8 [-11, -22]"
+    expect names_in("saved").has("version-3.checkpoint.old")
   })
 }
 

@@ -1,7 +1,7 @@
 // Who may sign in, and what a connection may do once it has.
 import server/scenarios { checkpoint, count_writes_containing, start }
-import ./clients { expect_last_reply, join, pull, push, send, take_checkpoint, token }
-import ./servers { with_server }
+import ./clients { expect_last_reply, join, pull, push, send, status, take_checkpoint, token }
+import ./servers { Setup, lone_worker, start_server, with_machine, with_server }
 
 test "every configured worker is live before it connects" with scenarios {
   with_server(() => {
@@ -25,6 +25,17 @@ test "a worker that joins again takes over from its old connection" with scenari
     expect pull("a", 0) == "ERR replaced\n"
     expect push("a", 0, [1.0, 1.0]) == "ERR replaced\n"
     expect pull("a again", 0) == "OK 0 8 [0, 0]"
+  })
+}
+
+test "a worker with two tokens is one worker, so the second takes over from the first"
+    with scenarios {
+  with_machine(() => {
+    start_server(Setup { ..lone_worker, worker_tokens: "a:{token("first")},a:{token("second")}" })
+    for name in ["first", "second"] { expect send(name, "JOIN {token(name)}\n") == "OK 0 2\n" }
+    expect push("first", 0, [1.0, 2.0]) == "ERR replaced\n"
+    expect push("second", 0, [1.0, 2.0]) == "OK 1\n"
+    expect status() == "OK 1 1\na 1 1\n"
   })
 }
 

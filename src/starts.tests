@@ -1,12 +1,14 @@
 // What the server starts from, and what stops it from starting. Bad tokens are in tokens.tests.
 import server/scenarios { kill, read_file_bytes, write_file }
-import ./clients { finish_clock, join, pull, rejoin_and_pull, take_checkpoint }
-import ./servers { Setup, expect_exit, restart, start_server, with_machine, with_server }
-import ./vectors
+import ./clients { finish_clock, join, parameters, pull, rejoin_and_pull, take_checkpoint }
+import ./disk { delete, names_in, write_initial }
+import ./servers {
+  Setup, expect_exit, lone_worker, restart, start_server, stop, with_machine, with_server,
+}
 
 test "training starts from the initial parameters, unless there's a checkpoint" with scenarios {
   with_machine(() => {
-    write_file("initial", vectors.encode([3.0, -4.0], :f32) else panic("they're finite"))
+    write_initial([3.0, -4.0])
     start_server(Setup { options: "--initial initial" })
     for name in ["a", "b", "c"] { expect join(name, name) == "OK 0 2\n" }
     expect pull("a", 0) == "OK 0 8 [3, -4]"
@@ -14,6 +16,25 @@ test "training starts from the initial parameters, unless there's a checkpoint" 
     expect take_checkpoint() == "OK 1\n"
     restart()
     expect rejoin_and_pull("a") == "OK 1 8 [2, -5]"
+  })
+}
+
+test "the initial parameters are read at each start, until there's a checkpoint" with scenarios {
+  with_machine(() => {
+    write_initial([3.0, -4.0])
+    start_server(Setup { ..lone_worker, options: "--initial initial" })
+    expect stop() == 0
+    expect names_in("saved") == []
+
+    write_initial([5.0, 6.0])
+    restart()
+    expect parameters("ann") == "OK 0 8 [5, 6]"
+    expect take_checkpoint() == "OK 0\n"
+    expect stop() == 0
+
+    delete("initial")
+    restart()
+    expect parameters("ann") == "OK 0 8 [5, 6]"
   })
 }
 

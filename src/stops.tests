@@ -1,6 +1,6 @@
 // What a stop does with its clients, and what it saves.
 import tasks
-import server/scenarios { checkpoint, power_loss, send_sigterm }
+import server/scenarios { checkpoint, power_loss, send_sigterm, set_disk_fault }
 import ./clients {
   join, pull, push, push_request, push_until_pull_waits, receive_version, rejoin, rejoin_and_pull,
   send, sign_in_operator, take_checkpoint, train_alone,
@@ -10,7 +10,7 @@ import ./servers { Setup, lone_worker, restart, stop, tokens_of, with_server }
 
 // ## Clients
 
-test "a shutdown doesn't wait for an idle client" with scenarios {
+test "a stop doesn't wait for an idle client" with scenarios {
   with_server(() => {
     expect sign_in_operator("ann again") == "OK\n"
     since = checkpoint()
@@ -20,7 +20,7 @@ test "a shutdown doesn't wait for an idle client" with scenarios {
   })
 }
 
-test "a shutdown ends a waiting pull without giving it parameters" with scenarios {
+test "a stop ends a waiting pull without giving it parameters" with scenarios {
   with_server(() => {
     push_until_pull_waits("a")
     since = checkpoint()
@@ -81,6 +81,21 @@ test "a stop fails if the parameters have overflowed, and keeps the way back" wi
     expect names_in("saved") == ["version-1.checkpoint"]
     restart()
     expect rejoin_and_pull("a") == "OK 1 8 [-1, -2]"
+  })
+}
+
+test "a stop cuts off a slow checkpoint with not_saved, and saves the version itself"
+    with scenarios {
+  with_server(lone_worker, () => {
+    train_alone(0)
+    set_disk_fault(:slow(6s))
+    expect take_checkpoint() == ""  // This waits for a second.
+    expect stop() == 0
+    expect send("ann", "") == "ERR not_saved\n"
+    set_disk_fault(:ok)
+    restart()
+    expect rejoin_and_pull("a") == "OK 1 8 [-1, -2]"
+    expect names_in("saved") == ["version-1.checkpoint"]
   })
 }
 
