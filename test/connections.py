@@ -2,12 +2,13 @@
 """Runs the built server with room for few connections. Everyone still has to get in."""
 import contextlib
 import itertools
-import shutil
 import sys
 import time
 
 sys.dont_write_bytecode = True
-from support.harness import join, refusal, server, sign_in_operator
+from support.harness import (
+    in_empty_folder, join, server_until_stopped, sign_in_operator, startup_error,
+)
 from worker import Refused
 
 OPTIONS = "--parameters 1 --staleness 0 --learning-rate 1"
@@ -17,27 +18,28 @@ def worker_names(count):
     return [f"worker-{number}" for number in range(count)]
 
 
+@in_empty_folder
 def too_many_workers_are_refused():
-    assert "connections" in (refusal(worker_names(100), OPTIONS, files=128) or "it started")
+    assert "connections" in (startup_error(worker_names(100), OPTIONS, files=128) or "it started")
 
 
+@in_empty_folder
 def the_most_workers_that_it_starts_with_can_train(at_least, **limits):
     accepted, refused = 0, 500
     while refused - accepted > 1:
         count = (accepted + refused) // 2
-        if refusal(worker_names(count), OPTIONS, **limits):
+        if startup_error(worker_names(count), OPTIONS, **limits):
             refused = count
         else:
             accepted = count
     assert accepted >= at_least, accepted
 
     names = worker_names(accepted)
-    with server(names, OPTIONS, **limits) as operator:
+    with server_until_stopped(names, OPTIONS, **limits) as operator:
         workers = [join(name) for name in names]
         for worker in [join(names[0])] + workers[1:]:  # One takes over from its old connection.
             worker.push([1], loss=1)
         assert operator.request("CHECKPOINT") == [1]
-    shutil.rmtree("saved")
 
 
 def once_there_is_room(connect):
@@ -52,9 +54,10 @@ def once_there_is_room(connect):
             time.sleep(0.2)
 
 
+@in_empty_folder
 def replaced_connections_make_way():
     """Every one of them does, whatever it last did, and no connection that's still in use does."""
-    with server(["a", "b"], OPTIONS, files=128) as operator:
+    with server_until_stopped(["a", "b"], OPTIONS, files=128) as operator:
         b, connections = join("b"), [join("a")]
         connections[0].push([1], loss=1)
         requests = itertools.cycle([b"", b"PULL 1 f32\n", b"PULL 9 f32\n", b"PUSH 1 1 f16 2\n00"])
@@ -77,7 +80,6 @@ def replaced_connections_make_way():
 
         b.push([1], loss=1)
         assert operator.request("CHECKPOINT") == [1]
-    shutil.rmtree("saved")
 
 
 too_many_workers_are_refused()

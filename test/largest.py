@@ -2,13 +2,12 @@
 """Takes the largest model and the largest staleness through the built server."""
 import os
 import pathlib
-import shutil
 import struct
 import sys
 from concurrent.futures import ThreadPoolExecutor
 
 sys.dont_write_bytecode = True
-from support.harness import join, server, start
+from support.harness import in_empty_folder, join, server_until_stopped, startup_error
 from support.setting import SLACK, Setting
 
 MAX_PARAMETERS = 1 << 26
@@ -33,10 +32,11 @@ def expect_reading(reader, format, version, payload):
     assert reader.stream.read(len(payload)) == payload
 
 
+@in_empty_folder
 def largest_model():
     options = f"--parameters {MAX_PARAMETERS} --staleness 0 --learning-rate 0.5 --initial initial"
     pathlib.Path("initial").write_bytes(filled(1, "f"))
-    with ThreadPoolExecutor(1) as pool, server(["a", "b"], options) as operator:
+    with ThreadPoolExecutor(1) as pool, server_until_stopped(["a", "b"], options) as operator:
         a, b = join("a"), join("b")
         push(a, 0, "f32", filled(2, "f"))
         waiting = pool.submit(expect_pull, a, 1, "f16", 1, filled(-1, "e"))
@@ -47,55 +47,46 @@ def largest_model():
             expect_reading(reader, "f16", 1, filled(-1, "e"))
         assert operator.request("CHECKPOINT") == [1]
 
-    with server(["a", "b"], options):
+    with server_until_stopped(["a", "b"], options):
         expect_pull(join("a"), 1, "f32", 1, filled(-1, "f"))
 
-    pathlib.Path("initial").unlink()
-    pathlib.Path("saved/version-1.checkpoint").unlink()
 
-
+@in_empty_folder
 def largest_model_is_saved_at_a_stop():
     options = f"--parameters {MAX_PARAMETERS} --staleness 0 --learning-rate 1"
     least_memory = Setting(workers=1, staleness=0, parameters=MAX_PARAMETERS).edge + SLACK
-    with server(["a"], options, least_memory):
+    with server_until_stopped(["a"], options, memory=least_memory):
         push(join("a"), 0, "f32", filled(1, "f"))
-    with server(["a"], options, least_memory):
+    with server_until_stopped(["a"], options, memory=least_memory):
         expect_pull(join("a"), 1, "f32", 1, filled(-1, "f"))
-    shutil.rmtree("saved")
 
 
+@in_empty_folder
 def largest_staleness():
     options = f"--parameters 1 --staleness {MAX_STALENESS} --learning-rate 1"
-    with server(["a", "b"], options) as operator:
+    with server_until_stopped(["a", "b"], options) as operator:
         a = join("a")
         for _ in range(MAX_STALENESS + 1):
             assert a.pull() == (0, (0,))
             a.push([1], loss=1)
         operator.request("REMOVE b")
         assert a.pull() == (MAX_STALENESS + 1, (-MAX_STALENESS - 1,))
-    shutil.rmtree("saved")
 
 
+@in_empty_folder
 def both_at_once_are_refused():
     options = f"--parameters {MAX_PARAMETERS} --staleness {MAX_STALENESS} --learning-rate 1"
-    process = start([f"worker-{number}" for number in range(100)], options)
-    try:
-        assert process.wait(30) == 2
-        assert "memory" in pathlib.Path("server.log").read_text()
-    finally:
-        process.kill()
+    names = [f"worker-{number}" for number in range(100)]
+    assert "memory" in (startup_error(names, options) or "it started")
 
 
+@in_empty_folder
 def endless_initial_parameters_are_refused():
     os.mkfifo("endless")
     pipe = os.open("endless", os.O_RDWR)  # While this is open, a reader never comes to the end.
     os.write(pipe, bytes(4_096))
-    process = start(["a"], "--parameters 2 --staleness 0 --learning-rate 1 --initial endless")
-    try:
-        assert process.wait(20) == 2
-        assert "more than 8 bytes" in pathlib.Path("server.log").read_text()
-    finally:
-        process.kill()
+    options = "--parameters 2 --staleness 0 --learning-rate 1 --initial endless"
+    assert "more than 8 bytes" in (startup_error(["a"], options) or "it started")
 
 
 largest_model()

@@ -1,13 +1,14 @@
 #!/usr/bin/env python3
 """Runs the built server at the edge of its memory rule. If it starts, it has to keep going."""
 import contextlib
-import shutil
 import socket
 import sys
 from concurrent.futures import ThreadPoolExecutor
 
 sys.dont_write_bytecode = True
-from support.harness import HOST, PORT, join, server, sign_in_operator
+from support.harness import (
+    HOST, PORT, in_empty_folder, join, server_until_stopped, sign_in_operator,
+)
 from support.setting import SLACK, Setting
 
 CROWD_SIZE = 950
@@ -21,10 +22,11 @@ def crowd(stack, greeting):
             stranger.sendall(greeting)
 
 
+@in_empty_folder
 def holds_all_the_open_gradients(setting, strangers_send=None):
     assert not setting.starts(setting.edge - SLACK)
     with ThreadPoolExecutor(len(setting.names)) as pool:
-        at_edge = server(setting.names, setting.options, setting.edge + SLACK)
+        at_edge = server_until_stopped(**setting.in_least_memory)
         with at_edge as operator, contextlib.ExitStack() as stack:
             slow, *fast = [join(name) for name in setting.names]
             if strangers_send is not None:
@@ -38,21 +40,20 @@ def holds_all_the_open_gradients(setting, strangers_send=None):
             for other in others:
                 other.result(60)
             assert operator.request("CHECKPOINT") == [3]
-    shutil.rmtree("saved")
 
 
+@in_empty_folder
 def takes_checkpoints_at_once_while_training(setting):
     def take_checkpoints(operator):
         for _ in range(3):
             operator.request("CHECKPOINT")
 
     with ThreadPoolExecutor(8) as pool:
-        with server(setting.names, setting.options, setting.edge + SLACK):
+        with server_until_stopped(**setting.in_least_memory):
             operators = [pool.submit(take_checkpoints, sign_in_operator()) for _ in range(8)]
             setting.train(join(setting.names[0]), 6)
             for operator in operators:
                 operator.result(60)
-    shutil.rmtree("saved")
 
 
 takes_checkpoints_at_once_while_training(Setting(workers=1, staleness=0, parameters=1 << 22))

@@ -1,22 +1,18 @@
 #!/usr/bin/env python3
-"""Runs the built server with room for 32 connections, while an operator leaves many of them open."""
+"""Runs the built server with room for 32 connections, while an operator leaves many open."""
 import contextlib
-import shutil
 import struct
 import sys
 import time
 
 sys.dont_write_bytecode = True
-from support.harness import join, server, sign_in_operator
+from support.harness import in_empty_folder, join, server_until_stopped, sign_in_operator
 
 OPTIONS = "--parameters 2 --staleness 0 --learning-rate 1"
 
 
-@contextlib.contextmanager
 def small_server(operators=("ann",)):
-    with server(["a", "b"], OPTIONS, memory=16 << 20, operators=operators) as operator:
-        yield operator
-    shutil.rmtree("saved")
+    return server_until_stopped(["a", "b"], OPTIONS, memory=16 << 20, operators=operators)
 
 
 def check_status(operator):
@@ -41,6 +37,7 @@ def filled_while_a_pull_waits(expected_parameters):
         assert struct.unpack("<2f", a.stream.read(8)) == expected_parameters
 
 
+@in_empty_folder
 def a_worker_gets_in():
     with filled_while_a_pull_waits((-3, -6)):
         b = join("b")
@@ -48,11 +45,13 @@ def a_worker_gets_in():
         b.push([4, 8], loss=1)
 
 
+@in_empty_folder
 def an_operator_gets_in():
     with filled_while_a_pull_waits((-2, -4)):
         assert sign_in_operator().request("REMOVE b") == []
 
 
+@in_empty_folder
 def everyones_latest_connection_keeps_its_place():
     with small_server(operators=("bob", "ann")) as bob:
         a, _b = join("a"), join("b")
@@ -64,6 +63,7 @@ def everyones_latest_connection_keeps_its_place():
         assert a.clock == 1
 
 
+@in_empty_folder
 def none_is_closed_while_there_is_room():
     with small_server() as first:
         connections = [first, sign_in_operator(), sign_in_operator()]

@@ -1,7 +1,6 @@
 #!/usr/bin/env python3
 """Reads large parameters from the built server as it trains, with and without spare memory."""
 import contextlib
-import shutil
 import socket
 import struct
 import sys
@@ -10,8 +9,8 @@ import time
 from concurrent.futures import ThreadPoolExecutor
 
 sys.dont_write_bytecode = True
-from support.harness import join, server, sign_in_operator
-from support.setting import SLACK, Setting
+from support.harness import in_empty_folder, join, server_until_stopped, sign_in_operator
+from support.setting import Setting
 
 PIECE = 1 << 19
 
@@ -27,9 +26,10 @@ def expect_reading(reader):
     expect_bytes(reader, *reader.request("PARAMETERS f32"))
 
 
+@in_empty_folder
 def a_paused_reading_keeps_its_version():
     options = "--parameters 8000000 --staleness 1 --learning-rate 1"
-    with server(["a", "b"], options) as operator:
+    with server_until_stopped(["a", "b"], options) as operator:
         workers = [join("a"), join("b")]
         assert operator.request("PARAMETERS f32") == [0, 32_000_000]
         ones = struct.pack("<f", 1) * 8_000_000
@@ -39,11 +39,11 @@ def a_paused_reading_keeps_its_version():
         expect_bytes(operator, 0, 32_000_000)
         assert operator.request("PARAMETERS f32") == [3, 32_000_000]
         expect_bytes(operator, 3, 32_000_000)
-    shutil.rmtree("saved")
 
 
+@in_empty_folder
 def readings_do_not_take_turns_while_there_is_memory(setting):
-    with server(setting.names, setting.options, 3 * setting.edge):
+    with server_until_stopped(setting.names, setting.options, memory=3 * setting.edge):
         readers = [sign_in_operator() for _ in range(8)]
         replies = [reader.request("PARAMETERS f32") for reader in readers]
         time.sleep(6)
@@ -51,13 +51,14 @@ def readings_do_not_take_turns_while_there_is_memory(setting):
             expect_bytes(reader, *reply)
 
 
+@in_empty_folder
 def everyone_reads_at_once_while_training(setting):
     def keep_reading(operator):
         for _ in range(4):
             expect_reading(operator)
 
     with ThreadPoolExecutor(8) as pool:
-        with server(setting.names, setting.options, setting.edge + SLACK):
+        with server_until_stopped(**setting.in_least_memory):
             readers = [pool.submit(keep_reading, sign_in_operator()) for _ in range(8)]
             worker = join(setting.names[0])
             for _ in range(4):
@@ -65,9 +66,9 @@ def everyone_reads_at_once_while_training(setting):
                 expect_reading(worker)
             for reader in readers:
                 reader.result(60)
-    shutil.rmtree("saved")
 
 
+@in_empty_folder
 def slow_readings_leave_training_its_memory(setting, reader_count):
     """Each reads just fast enough not to be ended, and together they ask for all of the memory."""
     is_over = threading.Event()
@@ -81,7 +82,7 @@ def slow_readings_leave_training_its_memory(setting, reader_count):
         operator.stream.close()
 
     with ThreadPoolExecutor(reader_count) as pool:
-        with server(setting.names, setting.options, setting.edge + SLACK) as operator:
+        with server_until_stopped(**setting.in_least_memory) as operator:
             for _ in range(reader_count):
                 pool.submit(read_slowly, sign_in_operator())
             time.sleep(1)
@@ -91,13 +92,13 @@ def slow_readings_leave_training_its_memory(setting, reader_count):
             setting.train(slow, 1)
             assert operator.request("CHECKPOINT") == [1]
             is_over.set()
-    shutil.rmtree("saved")
 
 
+@in_empty_folder
 def making_way_loses_none_of_a_reading():
     """There is room for 32 connections. The system takes this whole reply, so it counts as sent."""
     options = "--parameters 65536 --staleness 0 --learning-rate 1"
-    with server(["a"], options, memory=16 << 20) as reader:
+    with server_until_stopped(["a"], options, memory=16 << 20) as reader:
         assert reader.request("PARAMETERS f32") == [0, 4 * 65_536]
         polls = [sign_in_operator() for _ in range(31)]
         time.sleep(12)

@@ -2,7 +2,6 @@
 """Keeps workers' JOIN lines waiting at the built server for longer than --worker-timeout."""
 import contextlib
 import itertools
-import pathlib
 import resource
 import signal
 import socket
@@ -13,7 +12,10 @@ import time
 from concurrent.futures import ThreadPoolExecutor
 
 sys.dont_write_bytecode = True
-from support.harness import HOST, PORT, health, join, running, sign_in_operator, token
+from support.harness import (
+    HOST, PORT, health, in_empty_folder, join, server_log, server_until_killed, sign_in_operator,
+    token,
+)
 from worker import Connection
 
 TIMEOUT = 2
@@ -32,7 +34,7 @@ def send(connection, text):
 
 
 def time_outs():
-    return pathlib.Path("server.log").read_text().count("worker timed out")
+    return server_log().count("worker timed out")
 
 
 def begin_waiting(worker):
@@ -81,9 +83,10 @@ def keeps_its_connection(worker):
     yield worker, b"OK\n"
 
 
+@in_empty_folder
 def workers_speak_during_a_pause(count, ways):
     names = [f"worker-{number}" for number in range(count)]
-    with running(names, options(2)) as process:
+    with server_until_killed(names, options(2)) as process:
         first, *others = [join(name) for name in names]
         speakers = [way(worker) for way, worker in zip(itertools.cycle(ways), others)]
         for speaker in speakers:
@@ -103,10 +106,11 @@ def workers_speak_during_a_pause(count, ways):
         assert [state for state, _, _ in states.values()].count("timed_out") == count // 2
 
 
+@in_empty_folder
 def workers_that_the_minimum_kept_rejoin_behind_the_others():
     """Each that comes back lifts the minimum, but by then the rest have sent their JOIN too."""
     names = [f"worker-{number}" for number in range(1_000)]
-    with running(names, options(2)) as process:
+    with server_until_killed(names, options(2)) as process:
         first = join(names[0])
         begin_waiting(first)
         time.sleep(TIMEOUT + 1)
@@ -123,6 +127,7 @@ def workers_that_the_minimum_kept_rejoin_behind_the_others():
         assert time_outs() == 500
 
 
+@in_empty_folder
 def strangers_do_not_put_a_time_out_off():
     """One says nothing, others never finish a line, and more connect as fast as they can."""
     is_over = threading.Event()
@@ -137,7 +142,7 @@ def strangers_do_not_put_a_time_out_off():
         while not is_over.wait(0.001):
             socket.create_connection((HOST, PORT)).close()
 
-    with running(["a", "b"], options(2)), ThreadPoolExecutor(8) as pool:
+    with server_until_killed(["a", "b"], options(2)), ThreadPoolExecutor(8) as pool:
         with socket.create_connection((HOST, PORT)):
             strangers = [pool.submit(act) for act in [trickle, come_and_go] * 4]
             try:
@@ -176,8 +181,9 @@ def scripts_read(count):
         script.result()
 
 
+@in_empty_folder
 def a_worker_rejoins_in_a_crowd(script_count):
-    with running(["a", "b"], options(LARGE)):
+    with server_until_killed(["a", "b"], options(LARGE)):
         a, b = join("a"), join("b")
         begin_waiting(a)
         with scripts_read(script_count) as waits:
@@ -199,6 +205,7 @@ def a_worker_rejoins_in_a_crowd(script_count):
         assert late < max(waits) + 1, (late, max(waits))
 
 
+@in_empty_folder
 def a_worker_rejoins_behind_callers_that_give_up():
     """Left to itself, the listener would take that for overload, and turn away all who wait."""
 
@@ -208,7 +215,7 @@ def a_worker_rejoins_behind_callers_that_give_up():
             caller.sendall(f"OPERATOR {token('ann')}\nPARAMETERS f16\n".encode())
             time.sleep(0.5)
 
-    with running(["a", "b"], options(LARGE)), ThreadPoolExecutor(40) as pool:
+    with server_until_killed(["a", "b"], options(LARGE)), ThreadPoolExecutor(40) as pool:
         a, b = join("a"), join("b")
         begin_waiting(a)
         callers = pool.map(give_up, range(160))

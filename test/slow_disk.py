@@ -1,6 +1,5 @@
 #!/usr/bin/env python3
 """Takes checkpoints on a slow disk, with the least memory allowed. No worker may notice."""
-import shutil
 import socket
 import struct
 import sys
@@ -8,15 +7,18 @@ import time
 from concurrent.futures import ThreadPoolExecutor
 
 sys.dont_write_bytecode = True
-from support.harness import expect_refusal, join, running, sign_in_operator, slow_disk
-from support.setting import SLACK, Setting
+from support.harness import (
+    expect_refusal, in_empty_folder, join, server_until_killed, sign_in_operator, slow_disk,
+)
+from support.setting import Setting
 
 
+@in_empty_folder
 def two_checkpoints_overlap(sync_seconds):
     setting = Setting(workers=2, staleness=0, parameters=1 << 22)
     ones = struct.pack("<f", 1) * setting.parameters
     with ThreadPoolExecutor(2) as pool:
-        at_edge = running(setting.names, setting.options, setting.edge + SLACK)
+        at_edge = server_until_killed(**setting.in_least_memory)
         with at_edge as process, slow_disk(process, sync_seconds):
             a, b = [join(name) for name in setting.names]
             assert a.request(f"PUSH 0 1 f32 {len(ones)}", ones) == [1]
@@ -26,13 +28,13 @@ def two_checkpoints_overlap(sync_seconds):
             setting.train(b, 1)
             assert not any(checkpoint.done() for checkpoint in checkpoints), "a worker waited"
             assert sorted(checkpoint.result() for checkpoint in checkpoints) == [[0], [1]]
-    shutil.rmtree("saved")
 
 
+@in_empty_folder
 def training_never_waits_for_the_disk(setting, checkpoint_count, calls):
     """The disk hangs in those calls. Training uses all of its memory, and so do the readings."""
     with ThreadPoolExecutor(len(setting.names)) as pool:
-        at_edge = running(setting.names, setting.options, setting.edge + SLACK)
+        at_edge = server_until_killed(**setting.in_least_memory)
         with at_edge as process, slow_disk(process, 600, calls):
             slow, *fast = [join(name) for name in setting.names]
             operators = []
@@ -44,7 +46,6 @@ def training_never_waits_for_the_disk(setting, checkpoint_count, calls):
                 setting.train(worker, setting.staleness + 1)
             for training in [pool.submit(setting.train, worker, 4) for worker in [slow, *fast]]:
                 training.result()
-    shutil.rmtree("saved")
 
 
 if __name__ == "__main__":

@@ -1,14 +1,15 @@
 #!/usr/bin/env python3
 """Stops the built server with real signals, on a real disk, and sees what a restart has."""
 import os
-import pathlib
-import shutil
 import signal
 import sys
 import time
 
 sys.dont_write_bytecode = True
-from support.harness import expect_refusal, join, running, server, sign_in_operator, slow_disk
+from support.harness import (
+    expect_refusal, in_empty_folder, join, server_log, server_until_killed, server_until_stopped,
+    sign_in_operator, slow_disk,
+)
 from support.setting import Setting
 
 OPTIONS = "--parameters 2 --staleness 0 --learning-rate 1"
@@ -20,24 +21,25 @@ def train(worker, clocks):
 
 
 def expect_restart_at(version):
-    with server(["a"], OPTIONS):
+    with server_until_stopped(["a"], OPTIONS):
         assert join("a").pull() == (version, (-version, -2 * version))
-    shutil.rmtree("saved")
 
 
+@in_empty_folder
 def a_signal_saves_the_run(number):
-    with running(["a"], OPTIONS) as process:
+    with server_until_killed(["a"], OPTIONS) as process:
         train(join("a"), 5)
         process.send_signal(number)
         assert process.wait(30) == 0
     assert os.listdir("saved") == ["version-5.checkpoint"]
-    assert "checkpoint saved version=5" in pathlib.Path("server.log").read_text()
+    assert "checkpoint saved version=5" in server_log()
     expect_restart_at(5)
 
 
+@in_empty_folder
 def a_stop_waits_for_a_slow_disk():
     """It cuts off the checkpoint that's under way, and its own takes longer than requests get."""
-    with running(["a"], OPTIONS) as process, slow_disk(process, 5):
+    with server_until_killed(["a"], OPTIONS) as process, slow_disk(process, 5):
         worker, operator = join("a"), sign_in_operator()
         train(worker, 1)
         operator.stream.write(b"CHECKPOINT\n")
@@ -48,9 +50,10 @@ def a_stop_waits_for_a_slow_disk():
     expect_restart_at(2)
 
 
+@in_empty_folder
 def a_stop_waits_for_the_clocks_that_are_being_applied():
     setting = Setting(workers=2, staleness=30, parameters=1 << 22)
-    with running(setting.names, setting.options) as process:
+    with server_until_killed(setting.names, setting.options) as process:
         setting.train(join(setting.names[0]), 31)
         operator = sign_in_operator()
         operator.stream.write(f"REMOVE {setting.names[1]}\n".encode())
@@ -59,11 +62,11 @@ def a_stop_waits_for_the_clocks_that_are_being_applied():
         process.terminate()
         assert process.wait(60) == 0
     assert os.listdir("saved") == ["version-31.checkpoint"]
-    shutil.rmtree("saved")
 
 
+@in_empty_folder
 def nothing_is_saved_while_the_folder_is_away():
-    with running(["a"], OPTIONS) as process:
+    with server_until_killed(["a"], OPTIONS) as process:
         worker, operator = join("a"), sign_in_operator()
         train(worker, 1)
         os.rename("saved", "archive")
@@ -78,7 +81,7 @@ def nothing_is_saved_while_the_folder_is_away():
         train(worker, 1)
         process.terminate()
         assert process.wait(30) == 1
-    assert pathlib.Path("server.log").read_text().count("no longer leads to the folder") == 3
+    assert server_log().count("no longer leads to the folder") == 3
     assert (os.listdir("saved"), os.listdir("archive")) == ([], ["version-1.checkpoint"])
     os.rename("archive", "saved")
     expect_restart_at(1)

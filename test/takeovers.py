@@ -1,16 +1,16 @@
 #!/usr/bin/env python3
 """Runs the built server with the least memory allowed, while a worker keeps hanging."""
-import shutil
 import sys
 
 sys.dont_write_bytecode = True
-from support.harness import join, server
-from support.setting import SLACK, Setting
+from support.harness import in_empty_folder, join, server_until_stopped
+from support.setting import Setting
 
 
+@in_empty_folder
 def trains_after_transfers_that_hang(setting, begin_transfer):
     """A worker hangs partway through a transfer at each clock, and a new process takes over."""
-    with server(setting.names, setting.options, setting.edge + SLACK):
+    with server_until_stopped(**setting.in_least_memory):
         hung, others = [], [join(name) for name in setting.names[1:]]
         for _ in range(16):
             worker = join(setting.names[0])
@@ -18,7 +18,6 @@ def trains_after_transfers_that_hang(setting, begin_transfer):
             hung.append(worker)
             for worker in [join(setting.names[0]), *others]:
                 setting.train(worker, 1)
-    shutil.rmtree("saved")
 
 
 def begin_push(worker, share):

@@ -1,13 +1,11 @@
 #!/usr/bin/env python3
 """Lets workers of the built server die and time out, over real sockets and in real time."""
-import pathlib
-import shutil
 import sys
 import time
 from concurrent.futures import ThreadPoolExecutor
 
 sys.dont_write_bytecode = True
-from support.harness import health, join, server
+from support.harness import health, in_empty_folder, join, server_log, server_until_stopped
 from worker import Refused, fit_line
 
 OPTIONS = "--parameters 2 --staleness 2 --learning-rate 0.1 --worker-timeout 2"
@@ -18,15 +16,17 @@ def fits(parameters):
     return abs(slope - 3) < 0.01 and abs(offset + 2) < 0.01
 
 
+@in_empty_folder
 def training_goes_on_and_the_worker_comes_back():
-    with ThreadPoolExecutor(3) as pool, server(["a", "b", "c", "d"], OPTIONS) as operator:
+    names = ["a", "b", "c", "d"]
+    with ThreadPoolExecutor(3) as pool, server_until_stopped(names, OPTIONS) as operator:
         others = [pool.submit(fit_line, join(name), 300) for name in ["a", "b", "c"]]
         d = join("d")
         fit_line(d, 120)
         assert all(fits(other.result(30)) for other in others)
         version, workers = health(operator)
         assert (version, workers["d"]) == (300, ("timed_out", "-", "-"))
-        assert 'worker timed out worker="d" clock=120 ' in pathlib.Path("server.log").read_text()
+        assert 'worker timed out worker="d" clock=120 ' in server_log()
 
         # The example worker joins again by itself, but not once an operator has removed it.
         assert fits(fit_line(d, 302)) and d.clock == 302
@@ -37,13 +37,13 @@ def training_goes_on_and_the_worker_comes_back():
         except Refused as reason:
             assert str(reason) == "not_live"
         assert health(operator)[1]["d"] == ("removed", "-", "-")
-    shutil.rmtree("saved")
 
 
+@in_empty_folder
 def many_time_out_within_the_same_second():
     names = [f"{number:x}" for number in range(1_500)]
     options = "--parameters 1 --staleness 0 --learning-rate 1 --worker-timeout 1 --min-workers 1"
-    with server(names, options) as operator:
+    with server_until_stopped(names, options) as operator:
         worker = join("0")
         worker.push([1], loss=1)
         began = time.monotonic()
@@ -53,7 +53,6 @@ def many_time_out_within_the_same_second():
         _, workers = health(operator)
         assert list(workers) == sorted(names)
         assert [name for name in names if workers[name][0] != "timed_out"] == ["0"]
-    shutil.rmtree("saved")
 
 
 training_goes_on_and_the_worker_comes_back()

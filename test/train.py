@@ -7,14 +7,14 @@ import zlib
 from concurrent.futures import ThreadPoolExecutor
 
 sys.dont_write_bytecode = True
-from support.harness import join, server
+from support.harness import join, server_until_stopped
 from worker import fit_line
 
 names = [f"worker-{number}" for number in range(16)]
 options = "--parameters 2 --staleness 2 --learning-rate 0.1"
 
 # One worker dies at clock 20, and the others finish once it's removed.
-with ThreadPoolExecutor(len(names)) as pool, server(names, options) as operator:
+with ThreadPoolExecutor(len(names)) as pool, server_until_stopped(names, options) as operator:
     others = [
         pool.submit(fit_line, join(name), 300, ["f16", "f32"][index % 2])
         for index, name in enumerate(names[1:])
@@ -31,5 +31,5 @@ magic, checksum, version, slope, offset = struct.unpack("<4sIQff", saved)
 assert (magic, checksum, version) == (b"SSP1", zlib.crc32(saved[8:]), 300)
 assert abs(slope - 3) < 0.01 and abs(offset + 2) < 0.01, (slope, offset)
 
-with server(names, options):
+with server_until_stopped(names, options):
     assert join(names[0]).pull() == (300, (slope, offset))

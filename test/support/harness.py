@@ -1,16 +1,20 @@
 """Runs the built server for the scripts in the folder above."""
 import contextlib
+import functools
 import os
 import pathlib
 import resource
+import select
 import shutil
 import subprocess
 import sys
+import tempfile
 
 sys.path.insert(0, str(pathlib.Path(__file__).resolve().parents[2] / "examples"))
 from worker import Connection, Refused, Worker
 
 HOST, PORT = "127.0.0.1", int(os.environ["PORT"])
+PROGRAM = os.path.abspath(os.environ["PROGRAM"])
 
 
 def token(name):
@@ -21,8 +25,28 @@ def token_list(names):
     return ",".join(f"{name}:{token(name)}" for name in names)
 
 
-def start(workers, options, memory=None, files=None, operators=("ann",)):
-    """Starts the server, which logs to server.log, with limits on its bytes and its open files."""
+def in_empty_folder(test):
+    """Runs each call of a test in a folder of its own, so that it finds no earlier checkpoints."""
+
+    @functools.wraps(test)
+    def run(*arguments, **keywords):
+        outer = os.getcwd()
+        with tempfile.TemporaryDirectory(dir=outer) as folder:
+            os.chdir(folder)
+            try:
+                test(*arguments, **keywords)
+            finally:
+                os.chdir(outer)
+
+    return run
+
+
+@contextlib.contextmanager
+def _launched(workers, options, memory=None, files=None, operators=("ann",)):
+    """Gives the server's process, which may not be listening yet, and kills it afterward.
+
+    `memory` and `files` limit its bytes and its open files.
+    """
 
     def limit_files():
         resource.setrlimit(resource.RLIMIT_NOFILE, (files, files))
@@ -34,47 +58,50 @@ def start(workers, options, memory=None, files=None, operators=("ann",)):
         environment["STET_MEMORY"] = str(memory)
     arguments = f"--listen {HOST}:{PORT} --checkpoints saved {options}".split()
     with open("server.log", "w") as log:
-        return subprocess.Popen(
-            [os.environ["PROGRAM"], *arguments],
+        process = subprocess.Popen(
+            [PROGRAM, *arguments],
             env=environment,
             stdout=subprocess.PIPE,
             stderr=log,
             preexec_fn=limit_files if files else None,
         )
-
-
-def refusal(workers, options, **limits):
-    """Returns the log of a server that won't start with these settings, or None if it does."""
-    process = start(workers, options, **limits)
     try:
-        if process.stdout.readline().startswith(b"listening"):
-            return None
-        assert process.wait(30) == 2
-        return pathlib.Path("server.log").read_text()
-    finally:
-        process.kill()
-        process.wait()
-
-
-@contextlib.contextmanager
-def running(workers, options, memory=None, files=None, operators=("ann",)):
-    """Runs the server for the length of a `with`, and gives it the process, which it then kills."""
-    process = start(workers, options, memory, files, operators)
-    try:
-        assert process.stdout.readline().startswith(b"listening"), "the server didn't start"
         yield process
     except BaseException:
-        sys.stderr.write(pathlib.Path("server.log").read_text()[-2000:])
+        sys.stderr.write(server_log()[-2000:])
         raise
     finally:
         process.kill()
         process.wait()
 
 
+def server_log():
+    """Returns what the latest server has logged."""
+    return pathlib.Path("server.log").read_text()
+
+
+def startup_error(workers, options, **settings):
+    """Returns the log of a server that won't start with these settings, or None if it does."""
+    with _launched(workers, options, **settings) as process:
+        assert select.select([process.stdout], [], [], 20)[0], "it neither started nor exited"
+        if process.stdout.readline().startswith(b"listening"):
+            return None
+        assert process.wait(30) == 2
+        return server_log()
+
+
 @contextlib.contextmanager
-def server(workers, options, memory=None, files=None, operators=("ann",)):
-    """Runs the server for the length of a `with`, and gives it the first operator's connection."""
-    with running(workers, options, memory, files, operators) as process:
+def server_until_killed(workers, options, **settings):
+    """Gives the process of a server that's listening, and kills it if it outlasts the `with`."""
+    with _launched(workers, options, **settings) as process:
+        assert process.stdout.readline().startswith(b"listening"), "the server didn't start"
+        yield process
+
+
+@contextlib.contextmanager
+def server_until_stopped(workers, options, operators=("ann",), **settings):
+    """Gives the first operator's connection. After the `with`, the server has to stop cleanly."""
+    with server_until_killed(workers, options, operators=operators, **settings) as process:
         yield sign_in_operator(operators[0])
         process.terminate()
         assert process.wait(30) == 0, "the server didn't stop cleanly"

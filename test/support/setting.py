@@ -1,7 +1,7 @@
 """A size of training run, and the least memory that the server should start it with."""
 import struct
 
-from support.harness import refusal
+from support.harness import startup_error
 
 # This is more than the server holds before it makes its check, and less than a large vector.
 SLACK = 512 << 10
@@ -17,8 +17,13 @@ class Setting:
         copies = workers * (staleness + 4) + 2
         self.edge = int(copies * (parameters * 4.5 + 128) / 0.7)
 
+        # The arguments that start a server just above that limit.
+        self.in_least_memory = dict(
+            workers=self.names, options=self.options, memory=self.edge + SLACK
+        )
+
     def starts(self, memory):
-        log = refusal(self.names, self.options, memory=memory)
+        log = startup_error(self.names, self.options, memory=memory)
         assert log is None or "there isn't memory" in log
         return log is None
 
