@@ -7,15 +7,12 @@ import time
 
 sys.dont_write_bytecode = True
 from support.harness import (
-    in_empty_folder, join, server_until_stopped, sign_in_operator, startup_error,
+    expect_refusal, in_empty_folder, join, send, server_until_stopped, sign_in_operator,
+    startup_error, worker_names,
 )
 from worker import Refused
 
 OPTIONS = "--parameters 1 --staleness 0 --learning-rate 1"
-
-
-def worker_names(count):
-    return [f"worker-{number}" for number in range(count)]
 
 
 @in_empty_folder
@@ -60,23 +57,19 @@ def replaced_connections_make_way():
     with server_until_stopped(["a", "b"], OPTIONS, files=128) as operator:
         b, connections = join("b"), [join("a")]
         connections[0].push([1], loss=1)
-        requests = itertools.cycle([b"", b"PULL 1 f32\n", b"PULL 9 f32\n", b"PUSH 1 1 f16 2\n00"])
+        requests = itertools.cycle(["", "PULL 1 f32\n", "PULL 9 f32\n", "PUSH 1 1 f16 2\n00"])
         with contextlib.suppress(Refused):
             while True:
                 connections.append(join("a"))
 
                 # A request comes either before its connection is replaced, or after.
                 speaker = connections[-1 if len(connections) % 8 < 4 else -2]
-                speaker.stream.write(next(requests))
-                speaker.stream.flush()
+                send(speaker, next(requests))
 
         newcomers = [once_there_is_room(sign_in_operator) for _ in connections[:-1]]
         assert len(newcomers) >= 40
-        try:
+        with expect_refusal("try_later"):  # No connection that's in use makes way.
             sign_in_operator()
-            raise AssertionError("a connection that's in use made way")
-        except Refused as reason:
-            assert str(reason) == "try_later"
 
         b.push([1], loss=1)
         assert operator.request("CHECKPOINT") == [1]

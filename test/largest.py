@@ -7,7 +7,10 @@ import sys
 from concurrent.futures import ThreadPoolExecutor
 
 sys.dont_write_bytecode = True
-from support.harness import in_empty_folder, join, server_until_stopped, startup_error
+from support.harness import (
+    expect_version, in_empty_folder, join, push_bytes, server_until_stopped, startup_error,
+    worker_names,
+)
 from support.setting import SLACK, Setting
 
 MAX_PARAMETERS = 1 << 26
@@ -18,37 +21,23 @@ def filled(value, code):
     return struct.pack(f"<{code}", value) * MAX_PARAMETERS
 
 
-def push(worker, clock, format, payload):
-    assert worker.request(f"PUSH {clock} 1 {format} {len(payload)}", payload) == [clock + 1]
-
-
-def expect_pull(worker, clock, format, version, payload):
-    assert worker.request(f"PULL {clock} {format}") == [version, len(payload)]
-    assert worker.stream.read(len(payload)) == payload
-
-
-def expect_reading(reader, format, version, payload):
-    assert reader.request(f"PARAMETERS {format}") == [version, len(payload)]
-    assert reader.stream.read(len(payload)) == payload
-
-
 @in_empty_folder
 def largest_model():
     options = f"--parameters {MAX_PARAMETERS} --staleness 0 --learning-rate 0.5 --initial initial"
     pathlib.Path("initial").write_bytes(filled(1, "f"))
     with ThreadPoolExecutor(1) as pool, server_until_stopped(["a", "b"], options) as operator:
         a, b = join("a"), join("b")
-        push(a, 0, "f32", filled(2, "f"))
-        waiting = pool.submit(expect_pull, a, 1, "f16", 1, filled(-1, "e"))
-        push(b, 0, "f16", filled(6, "e"))
+        push_bytes(a, 0, "f32", filled(2, "f"))
+        waiting = pool.submit(expect_version, a, "PULL 1 f16", 1, filled(-1, "e"))
+        push_bytes(b, 0, "f16", filled(6, "e"))
         waiting.result()
         for reader in [operator, b]:
-            expect_reading(reader, "f32", 1, filled(-1, "f"))
-            expect_reading(reader, "f16", 1, filled(-1, "e"))
+            expect_version(reader, "PARAMETERS f32", 1, filled(-1, "f"))
+            expect_version(reader, "PARAMETERS f16", 1, filled(-1, "e"))
         assert operator.request("CHECKPOINT") == [1]
 
     with server_until_stopped(["a", "b"], options):
-        expect_pull(join("a"), 1, "f32", 1, filled(-1, "f"))
+        expect_version(join("a"), "PULL 1 f32", 1, filled(-1, "f"))
 
 
 @in_empty_folder
@@ -56,9 +45,9 @@ def largest_model_is_saved_at_a_stop():
     options = f"--parameters {MAX_PARAMETERS} --staleness 0 --learning-rate 1"
     least_memory = Setting(workers=1, staleness=0, parameters=MAX_PARAMETERS).edge + SLACK
     with server_until_stopped(["a"], options, memory=least_memory):
-        push(join("a"), 0, "f32", filled(1, "f"))
+        push_bytes(join("a"), 0, "f32", filled(1, "f"))
     with server_until_stopped(["a"], options, memory=least_memory):
-        expect_pull(join("a"), 1, "f32", 1, filled(-1, "f"))
+        expect_version(join("a"), "PULL 1 f32", 1, filled(-1, "f"))
 
 
 @in_empty_folder
@@ -76,8 +65,7 @@ def largest_staleness():
 @in_empty_folder
 def both_at_once_are_refused():
     options = f"--parameters {MAX_PARAMETERS} --staleness {MAX_STALENESS} --learning-rate 1"
-    names = [f"worker-{number}" for number in range(100)]
-    assert "memory" in (startup_error(names, options) or "it started")
+    assert "memory" in (startup_error(worker_names(100), options) or "it started")
 
 
 @in_empty_folder

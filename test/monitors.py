@@ -6,7 +6,7 @@ import sys
 import time
 
 sys.dont_write_bytecode = True
-from support.harness import in_empty_folder, join, server_until_stopped, sign_in_operator
+from support.harness import in_empty_folder, join, send, server_until_stopped, sign_in_operator
 
 OPTIONS = "--parameters 2 --staleness 0 --learning-rate 1"
 
@@ -29,8 +29,7 @@ def filled_while_a_pull_waits(expected_parameters):
         for poll in polls:
             check_status(poll)
         a.push([2, 4], loss=1)
-        a.stream.write(b"PULL 1 f32\n")
-        a.stream.flush()
+        send(a, "PULL 1 f32\n")
         time.sleep(10)
         yield
         assert a.stream.readline() == b"OK 1 8\n"

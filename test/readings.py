@@ -9,7 +9,9 @@ import time
 from concurrent.futures import ThreadPoolExecutor
 
 sys.dont_write_bytecode = True
-from support.harness import in_empty_folder, join, server_until_stopped, sign_in_operator
+from support.harness import (
+    in_empty_folder, join, push_bytes, send, server_until_stopped, sign_in_operator,
+)
 from support.setting import Setting
 
 PIECE = 1 << 19
@@ -22,7 +24,7 @@ def expect_bytes(reader, version, size):
     assert reader.stream.read(size) == struct.pack("<f", -version) * (size // 4)
 
 
-def expect_reading(reader):
+def read_any_version(reader):
     expect_bytes(reader, *reader.request("PARAMETERS f32"))
 
 
@@ -35,7 +37,7 @@ def a_paused_reading_keeps_its_version():
         ones = struct.pack("<f", 1) * 8_000_000
         for clock in range(3):
             for worker in workers:
-                assert worker.request(f"PUSH {clock} 1 f32 {len(ones)}", ones) == [clock + 1]
+                push_bytes(worker, clock, "f32", ones)
         expect_bytes(operator, 0, 32_000_000)
         assert operator.request("PARAMETERS f32") == [3, 32_000_000]
         expect_bytes(operator, 3, 32_000_000)
@@ -55,7 +57,7 @@ def readings_do_not_take_turns_while_there_is_memory(setting):
 def everyone_reads_at_once_while_training(setting):
     def keep_reading(operator):
         for _ in range(4):
-            expect_reading(operator)
+            read_any_version(operator)
 
     with ThreadPoolExecutor(8) as pool:
         with server_until_stopped(**setting.in_least_memory):
@@ -63,7 +65,7 @@ def everyone_reads_at_once_while_training(setting):
             worker = join(setting.names[0])
             for _ in range(4):
                 setting.train(worker, 1)
-                expect_reading(worker)
+                read_any_version(worker)
             for reader in readers:
                 reader.result(60)
 
@@ -75,8 +77,7 @@ def slow_readings_leave_training_its_memory(setting, reader_count):
 
     def read_slowly(operator):
         with contextlib.suppress(ConnectionError):  # The server stops before most have had a turn.
-            operator.stream.write(b"PARAMETERS f32\n")
-            operator.stream.flush()
+            send(operator, "PARAMETERS f32\n")
             while operator.stream.read(PIECE) and not is_over.wait(1):
                 pass
         operator.stream.close()

@@ -13,8 +13,8 @@ from concurrent.futures import ThreadPoolExecutor
 
 sys.dont_write_bytecode = True
 from support.harness import (
-    HOST, PORT, health, in_empty_folder, join, server_log, server_until_killed, sign_in_operator,
-    token,
+    HOST, PORT, health, in_empty_folder, join, push_bytes, send, server_log, server_until_killed,
+    sign_in_operator, token, worker_names,
 )
 from worker import Connection
 
@@ -28,18 +28,12 @@ def options(parameters):
     return f"--parameters {parameters} --staleness 0 --learning-rate 1 --worker-timeout {TIMEOUT}"
 
 
-def send(connection, text):
-    connection.stream.write(text.encode())
-    connection.stream.flush()
-
-
 def time_outs():
     return server_log().count("worker timed out")
 
 
 def begin_waiting(worker):
-    ones = struct.pack("<e", 1) * worker.size
-    assert worker.request(f"PUSH 0 1 f16 {len(ones)}", ones) == [1]
+    push_bytes(worker, 0, "f16", struct.pack("<e", 1) * worker.size)
     send(worker, "PULL 1 f16\n")
 
 
@@ -85,7 +79,7 @@ def keeps_its_connection(worker):
 
 @in_empty_folder
 def workers_speak_during_a_pause(count, ways):
-    names = [f"worker-{number}" for number in range(count)]
+    names = worker_names(count)
     with server_until_killed(names, options(2)) as process:
         first, *others = [join(name) for name in names]
         speakers = [way(worker) for way, worker in zip(itertools.cycle(ways), others)]
@@ -109,7 +103,7 @@ def workers_speak_during_a_pause(count, ways):
 @in_empty_folder
 def workers_that_the_minimum_kept_rejoin_behind_the_others():
     """Each that comes back lifts the minimum, but by then the rest have sent their JOIN too."""
-    names = [f"worker-{number}" for number in range(1_000)]
+    names = worker_names(1_000)
     with server_until_killed(names, options(2)) as process:
         first = join(names[0])
         begin_waiting(first)

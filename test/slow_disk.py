@@ -8,7 +8,8 @@ from concurrent.futures import ThreadPoolExecutor
 
 sys.dont_write_bytecode = True
 from support.harness import (
-    expect_refusal, in_empty_folder, join, server_until_killed, sign_in_operator, slow_disk,
+    expect_refusal, in_empty_folder, join, push_bytes, send, server_until_killed, sign_in_operator,
+    slow_disk,
 )
 from support.setting import Setting
 
@@ -21,10 +22,11 @@ def two_checkpoints_overlap(sync_seconds):
         at_edge = server_until_killed(**setting.in_least_memory)
         with at_edge as process, slow_disk(process, sync_seconds):
             a, b = [join(name) for name in setting.names]
-            assert a.request(f"PUSH 0 1 f32 {len(ones)}", ones) == [1]
+            push_bytes(a, 0, "f32", ones)
             checkpoints = [pool.submit(sign_in_operator().request, "CHECKPOINT") for _ in range(2)]
             time.sleep(1)
-            expect_refusal(a, "PARAMETERS f32", "too_far_ahead")
+            with expect_refusal("too_far_ahead"):
+                a.request("PARAMETERS f32")
             setting.train(b, 1)
             assert not any(checkpoint.done() for checkpoint in checkpoints), "a worker waited"
             assert sorted(checkpoint.result() for checkpoint in checkpoints) == [[0], [1]]
@@ -38,10 +40,9 @@ def training_never_waits_for_the_disk(setting, checkpoint_count, calls):
         with at_edge as process, slow_disk(process, 600, calls):
             slow, *fast = [join(name) for name in setting.names]
             operators = []
-            for request in [b"CHECKPOINT\n"] * checkpoint_count + [b"PARAMETERS f32\n"] * 2:
+            for request in ["CHECKPOINT\n"] * checkpoint_count + ["PARAMETERS f32\n"] * 2:
                 operators.append(sign_in_operator())
-                operators[-1].stream.write(request)
-                operators[-1].stream.flush()
+                send(operators[-1], request)
             for worker in fast:
                 setting.train(worker, setting.staleness + 1)
             for training in [pool.submit(setting.train, worker, 4) for worker in [slow, *fast]]:

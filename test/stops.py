@@ -7,8 +7,8 @@ import time
 
 sys.dont_write_bytecode = True
 from support.harness import (
-    expect_refusal, in_empty_folder, join, server_log, server_until_killed, server_until_stopped,
-    sign_in_operator, slow_disk,
+    expect_refusal, in_empty_folder, join, send, server_log, server_until_killed,
+    server_until_stopped, sign_in_operator, slow_disk,
 )
 from support.setting import Setting
 
@@ -42,8 +42,7 @@ def a_stop_waits_for_a_slow_disk():
     with server_until_killed(["a"], OPTIONS) as process, slow_disk(process, 5):
         worker, operator = join("a"), sign_in_operator()
         train(worker, 1)
-        operator.stream.write(b"CHECKPOINT\n")
-        operator.stream.flush()
+        send(operator, "CHECKPOINT\n")
         train(worker, 1)
         process.terminate()
         assert process.wait(60) == 0
@@ -56,8 +55,7 @@ def a_stop_waits_for_the_clocks_that_are_being_applied():
     with server_until_killed(setting.names, setting.options) as process:
         setting.train(join(setting.names[0]), 31)
         operator = sign_in_operator()
-        operator.stream.write(f"REMOVE {setting.names[1]}\n".encode())
-        operator.stream.flush()
+        send(operator, f"REMOVE {setting.names[1]}\n")
         time.sleep(0.05)
         process.terminate()
         assert process.wait(60) == 0
@@ -70,9 +68,11 @@ def nothing_is_saved_while_the_folder_is_away():
         worker, operator = join("a"), sign_in_operator()
         train(worker, 1)
         os.rename("saved", "archive")
-        expect_refusal(operator, "CHECKPOINT", "not_saved")
+        with expect_refusal("not_saved"):
+            operator.request("CHECKPOINT")
         os.mkdir("saved")
-        expect_refusal(operator, "CHECKPOINT", "not_saved")
+        with expect_refusal("not_saved"):
+            operator.request("CHECKPOINT")
         os.rename("archive", "saved")
         assert operator.request("CHECKPOINT") == [1]
 

@@ -3,7 +3,7 @@
 import sys
 
 sys.dont_write_bytecode = True
-from support.harness import in_empty_folder, join, server_until_stopped
+from support.harness import in_empty_folder, join, send, server_until_stopped
 from support.setting import Setting
 
 
@@ -21,9 +21,8 @@ def trains_after_transfers_that_hang(setting, begin_transfer):
 
 
 def begin_push(worker, share):
-    worker.stream.write(f"PUSH {worker.clock} 1 f32 {4 * worker.size}\n".encode())
-    worker.stream.write(bytes(int(4 * worker.size * share)))
-    worker.stream.flush()
+    size = 4 * worker.size
+    send(worker, f"PUSH {worker.clock} 1 f32 {size}\n", bytes(int(size * share)))
 
 
 for begin_transfer in [

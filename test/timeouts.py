@@ -5,8 +5,10 @@ import time
 from concurrent.futures import ThreadPoolExecutor
 
 sys.dont_write_bytecode = True
-from support.harness import health, in_empty_folder, join, server_log, server_until_stopped
-from worker import Refused, fit_line
+from support.harness import (
+    expect_refusal, health, in_empty_folder, join, server_log, server_until_stopped,
+)
+from worker import fit_line
 
 OPTIONS = "--parameters 2 --staleness 2 --learning-rate 0.1 --worker-timeout 2"
 
@@ -31,11 +33,8 @@ def training_goes_on_and_the_worker_comes_back():
         # The example worker joins again by itself, but not once an operator has removed it.
         assert fits(fit_line(d, 302)) and d.clock == 302
         operator.request("REMOVE d")
-        try:
+        with expect_refusal("not_live"):
             fit_line(d, 303)
-            raise AssertionError("a removed worker went on")
-        except Refused as reason:
-            assert str(reason) == "not_live"
         assert health(operator)[1]["d"] == ("removed", "-", "-")
 
 

@@ -7,10 +7,10 @@ import zlib
 from concurrent.futures import ThreadPoolExecutor
 
 sys.dont_write_bytecode = True
-from support.harness import join, server_until_stopped
+from support.harness import join, server_until_stopped, worker_names
 from worker import fit_line
 
-names = [f"worker-{number}" for number in range(16)]
+names = worker_names(16)
 options = "--parameters 2 --staleness 2 --learning-rate 0.1"
 
 # One worker dies at clock 20, and the others finish once it's removed.

@@ -129,12 +129,37 @@ def skip(reason):
     sys.exit(0)
 
 
-def expect_refusal(connection, line, expected):
+def send(connection, text, payload=b""):
+    """Sends some text and then some bytes, and doesn't wait for a reply."""
+    connection.stream.write(text.encode())
+    connection.stream.write(payload)
+    connection.stream.flush()
+
+
+@contextlib.contextmanager
+def expect_refusal(expected):
+    """A request in the `with` has to get ERR, for this reason."""
     try:
-        connection.request(line)
-        raise AssertionError(f"{line} wasn't refused")
+        yield
     except Refused as reason:
         assert str(reason) == expected, reason
+    else:
+        raise AssertionError(f"nothing was refused with {expected}")
+
+
+def expect_version(connection, line, version, payload):
+    """Makes a PULL or a PARAMETERS, which has to get this version and these bytes."""
+    assert connection.request(line) == [version, len(payload)]
+    assert connection.stream.read(len(payload)) == payload
+
+
+def push_bytes(worker, clock, format, payload):
+    """Pushes a gradient that's already encoded, which has to be taken."""
+    assert worker.request(f"PUSH {clock} 1 {format} {len(payload)}", payload) == [clock + 1]
+
+
+def worker_names(count):
+    return [f"worker-{number}" for number in range(count)]
 
 
 def health(operator):

@@ -1,7 +1,7 @@
 """A size of training run, and the least memory that the server should start it with."""
 import struct
 
-from support.harness import startup_error
+from support.harness import startup_error, worker_names
 
 # This is more than the server holds before it makes its check, and less than a large vector.
 SLACK = 512 << 10
@@ -9,7 +9,7 @@ SLACK = 512 << 10
 
 class Setting:
     def __init__(self, workers, staleness, parameters):
-        self.names = [f"worker-{number}" for number in range(workers)]
+        self.names = worker_names(workers)
         self.staleness, self.parameters = staleness, parameters
         self.options = f"--parameters {parameters} --staleness {staleness} --learning-rate 1"
 
