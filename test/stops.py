@@ -50,6 +50,22 @@ def a_stop_waits_for_a_slow_disk():
 
 
 @in_empty_folder
+def a_second_ctrl_c_does_not_wait_for_the_save():
+    with server_until_killed(["a"], OPTIONS) as process:
+        worker = join("a")
+        train(worker, 1)
+        assert sign_in_operator().request("CHECKPOINT") == [1]
+        train(worker, 1)
+        with slow_disk(process, 5):
+            process.send_signal(signal.SIGINT)
+            time.sleep(1)
+            process.send_signal(signal.SIGINT)
+            assert process.wait(30) == -signal.SIGINT
+    expect_restart_at(1)
+    assert os.listdir("saved") == ["version-1.checkpoint"]
+
+
+@in_empty_folder
 def a_stop_waits_for_the_clocks_that_are_being_applied():
     setting = Setting(workers=2, staleness=30, parameters=1 << 22)
     with server_until_killed(setting.names, setting.options) as process:
@@ -92,3 +108,4 @@ a_signal_saves_the_run(signal.SIGINT)
 a_stop_waits_for_the_clocks_that_are_being_applied()
 nothing_is_saved_while_the_folder_is_away()
 a_stop_waits_for_a_slow_disk()
+a_second_ctrl_c_does_not_wait_for_the_save()
