@@ -9,7 +9,7 @@ import ./protocol
 import ./readings
 import ./refusal { Refusal }
 import ./training { Name }
-import ./vectors
+import ./transfer
 
 // How much of the server operators may take without getting in the workers' way.
 pub data Room {
@@ -27,9 +27,8 @@ spec fn answers_request(reply: [u8]) -> Bool {
       :health => last health_reply(_) returned text and reply == text.bytes
       :remove(worker) => last Hub.remove(removed) returned _ and removed == worker
       :checkpoint => last checkpoint_in_turn(_, _, _, _) returned text and reply == text.bytes
-      :parameters(format) => last Hub.version returned version
-        and (reply == "OK {version.number} {version.parameters.size * format.width}\n".bytes
-          or vectors.holds_rounded(reply, format, version.parameters.value))
+      :parameters(format) =>
+        last Hub.version returned version and transfer.is_part(reply, version, format)
     }
 }
 

@@ -4,7 +4,7 @@
 import server/listener
 import server/slots
 import ./hub { Hub }
-import ./refusal { Refusal }
+import ./transfer
 import ./vectors { Format }
 
 // This many readings fit beside training, even in the least memory that the server starts with.
@@ -19,12 +19,7 @@ const last_place_write_timeout = 3s
 pub fn send_in_turn(edit connection: listener.Connection, format: Format, room: Int) {
   // It sends the number and the parameters of one version from the hub, and nothing else.
   claim before listener.Connection.send(_, bytes) {
-    last Hub.version returned version
-      and if listener.Connection.send.calls.size == 0 {
-        bytes == "OK {version.number} {version.parameters.size * format.width}\n".bytes
-      } else {
-        vectors.holds_rounded(bytes, format, version.parameters.value)
-      }
+    last Hub.version returned version and transfer.is_next_part(bytes, version, format)
   }
 
   claim before Hub.version { listener.Connection.send never called }
@@ -45,16 +40,12 @@ pub fn send_in_turn(edit connection: listener.Connection, format: Format, room: 
 fn send_newest(edit connection: listener.Connection, format: Format, write_timeout: Duration?) {
   size = Hub.version().parameters.size
   connection.reserve_memory(size * format.width)
-  (number, bytes) = encode_newest(format)
+  reply = encode_newest(format)
 
   connection.write_timeout = write_timeout
-  connection.send("OK {number} {bytes.size}\n")
-  connection.send(bytes)
+  reply.send(edit connection)
   connection.write_timeout = none
 }
 
 // The version is let go of here, so that a slow reader doesn't hold it as well as its bytes.
-fn encode_newest(format: Format) -> (Int, List<u8>) {
-  version = Hub.version()
-  (version.number, vectors.encode(version.parameters.value, format) else fail Refusal.overflow)
-}
+fn encode_newest(format: Format) -> transfer.Reply { transfer.encode(Hub.version(), format) }

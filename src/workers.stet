@@ -10,6 +10,7 @@ import ./progress
 import ./protocol { Push }
 import ./refusal { Refusal }
 import ./training { Name, Version }
+import ./transfer
 import ./vectors { Format }
 
 // However a connection ends, the hub hears of it.
@@ -163,22 +164,15 @@ fn pull(
     last Hub.pull(asker, asked_clock) returned version
       and asker == session
       and asked_clock == clock
-      and if listener.Connection.send.calls.size == 0 {
-        bytes == "OK {version.number} {version.parameters.size * format.width}\n".bytes
-      } else {
-        vectors.holds_rounded(bytes, format, version.parameters.value)
-      }
+      and transfer.is_next_part(bytes, version, format)
   } except [Hub.answer_waiter]  // That only asks whether the pull would be granted.
 
   claim if succeeds { listener.Connection.send.calls.size == 2 }
 
   note(session, :pull_began(clock))
   wait_until_within_bound(edit connection, session, clock)
-
-  // Memory may have to be waited for too, so that comes after earlier replies and before the grant.
-  connection.flush()
-  connection.reserve_memory(size * format.width)
-  send_version(edit connection, session, Hub.pull(session, clock), format)
+  wait_for_memory(edit connection, size, format)
+  send_until_replaced(edit connection, session, Hub.pull(session, clock), format)
 }
 
 fn send_parameters(
@@ -191,11 +185,7 @@ fn send_parameters(
   claim before listener.Connection.send(_, bytes) {
     last Hub.newest_for(asker) returned version
       and asker == session
-      and if listener.Connection.send.calls.size == 0 {
-        bytes == "OK {version.number} {version.parameters.size * format.width}\n".bytes
-      } else {
-        vectors.holds_rounded(bytes, format, version.parameters.value)
-      }
+      and transfer.is_next_part(bytes, version, format)
   }
 
   claim Hub.newest_for.calls.size <= 1
@@ -204,25 +194,26 @@ fn send_parameters(
   // It calls nothing that could change training, or that waits for other workers.
   claim never uses Hub except [Hub.newest_for, Hub.is_latest]
 
-  connection.flush()  // Earlier replies don't wait for memory.
-  connection.reserve_memory(size * format.width)
-  send_version(edit connection, session, Hub.newest_for(session), format)
+  wait_for_memory(edit connection, size, format)
+  send_until_replaced(edit connection, session, Hub.newest_for(session), format)
 }
 
-fn send_version(
+// Call this before asking the hub for a version, since the worker may be refused after the wait.
+fn wait_for_memory(edit connection: listener.Connection, size: Size, format: Format) {
+  connection.flush()  // Earlier replies don't wait for this one.
+  connection.reserve_memory(size * format.width)
+}
+
+// There's only memory for one transfer for each worker, so a replaced connection's is cut off.
+fn send_until_replaced(
   edit connection: listener.Connection,
   session: Session,
   version: Version,
   format: Format,
 ) {
-  bytes = vectors.encode(version.parameters.value, format) else fail Refusal.overflow
-
-  // There's only memory for one transfer for each worker, so a replaced connection's is cut off.
+  reply = transfer.encode(version, format)
   tasks.cancel_when(
-    () => {
-      connection.send("OK {version.number} {bytes.size}\n")
-      connection.send(bytes)
-    },
+    () => reply.send(edit connection),
     () => _ = session.replacement().wait_until(forever, () => not Hub.is_latest(session)),
   )
 }
