@@ -7,12 +7,11 @@ import net
 import serving
 import server/config
 import server/listener
+import ./budget
 import ./checkpoints
 import ./descent { LearningRate }
 import ./hub { Hub }
 import ./lobby { Lobby }
-import ./operators { Room }
-import ./readings
 import ./stopping
 import ./talk { Access }
 import ./timeouts { Policy }
@@ -71,56 +70,6 @@ fn read_policy(options: Options, worker_count: Size) -> Policy? {
   Policy { timeout: Duration.from_seconds(seconds), min_workers }
 }
 
-// An allocation is rounded up, and each open gradient has some bookkeeping beside its values.
-fn copy_size(parameters: VectorSize) -> Int {
-  values_size = 4 * parameters
-  values_size + values_size / 8 + 128
-}
-
-// This is settled at the start. If pushes were refused once memory ran short, the fast workers'
-// gradients could leave no room for the slow one's, which are what frees them. Returns how many
-// bytes training may need.
-fn check_memory(options: Options, worker_count: Size) -> Int {
-  // Each worker has up to s + 1 open gradients, and a request in transit takes as much as 3 more.
-  // A step holds two versions. The slowest worker has no open gradient, which leaves a copy for a
-  // checkpoint's file. Encoding that briefly takes another, but never during a step.
-  vector_count = worker_count * (options.staleness + 4) + 2
-
-  bytes = vector_count.checked_mul(copy_size(options.parameters))
-  if bytes is some(needed) and config.has_memory_for_growth(needed) { return needed }
-  fail config.invalid(
-    "--staleness",
-    "there isn't memory for {vector_count} copies of {options.parameters} parameters",
-  )
-}
-
-// How many operators' readings may be sent at once. Past the first few, each needs a copy's worth
-// of memory that training doesn't.
-fn room_for_readings(options: Options, training_bytes: Int) -> Int {
-  // The memory limit can't be read, so this searches for the most copies that fit.
-  var extra = 0
-  for bit in reverse 0..32 {
-    tried = extra + (1 << bit)
-    if config.has_memory_for_growth(training_bytes + tried * copy_size(options.parameters)) {
-      extra = tried
-    }
-  }
-
-  readings.least_room + extra
-}
-
-// A live worker that couldn't connect would hold the others back for good. Returns how many more
-// connections there's room for than are needed.
-fn check_connections(access: Access, room: Int) -> Int {
-  // The spare one lets a worker take over from its old connection.
-  needed = access.workers.names().size + access.operators.names().size + 1
-  if needed <= room { return room - needed }
-  fail config.invalid(
-    "WORKER_TOKENS",
-    "{needed} connections are needed, and there's only memory or file descriptors for {room}",
-  )
-}
-
 fn first_version(options: Options, folder: io.Folder) -> Version {
   if checkpoints.load_newest(folder, options.parameters) is some(version) {
     logging.info("resuming from a checkpoint", [("version", "{version.number}")])
@@ -170,6 +119,7 @@ fn start_training(options: Options, version: Version, names: [Text]) -> Training
 // The exit code is 2 for a bad setting, and 1 for any other failure.
 fn main() { run(talk.options) }
 
+// The listener's options are a parameter so that tests can run a server with few connections.
 pub fn run(listener_options: listener.Options) {
   // It only ends well after a save that began once the last connection had ended.
   claim if succeeds { serve returned _ }
@@ -181,12 +131,14 @@ pub fn run(listener_options: listener.Options) {
   access = read_access()
   worker_names = access.workers.names()
   policy = read_policy(options, worker_names.size)
-  training_bytes = check_memory(options, worker_names.size)
-  spare_connections = check_connections(access, listener_options.effective_max_connections())
-  room = Room {
-    readings: room_for_readings(options, training_bytes),
-    checkpoints: max(spare_connections, 1),
+  demand = budget.Demand {
+    parameters: options.parameters,
+    staleness: options.staleness,
+    workers: worker_names.size,
+    operators: access.operators.names().size,
   }
+
+  room = budget.share_out(demand, listener_options.effective_max_connections())
 
   folder = io.Folder.open_or_create(options.checkpoints.path())
   _lock = folder.lock(0s) catch io.Error { reason: :busy, .. } {

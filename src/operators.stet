@@ -2,6 +2,7 @@
 import logging
 import server/listener
 import server/slots
+import ./budget { Room }
 import ./checkpoints { Store }
 import ./hub { Health, Hub, Status, Visit }
 import ./progress
@@ -10,12 +11,6 @@ import ./readings
 import ./refusal { Refusal }
 import ./training { Name }
 import ./transfer
-
-// How much of the server operators may take without getting in the workers' way.
-pub data Room {
-  readings: Int,     // how many may be sent at once
-  checkpoints: Int,  // how many connections may be waiting for one
-}
 
 const max_checkpoint_wait = 60s
 

@@ -3,11 +3,11 @@
 import io
 import server/listener
 import server/scenarios { wait, write_bytes }
+import ./budget { Room }
 import ./checkpoints { Store }
 import ./clients { send }
 import ./hub { Hub }
-import ./operators { Room }
-import ./readings
+import ./operators
 import ./talk
 import ./training { Training, Version }
 
@@ -16,7 +16,7 @@ fn tight_main() -> u8 {
   version = Version { number: 0, parameters: Frozen.of(List.filled(100_000, F32(0))) }
   folder = io.Folder.open_or_create("saved") catch e { panic("{e}") }
   store = Store { folder, path: "saved" }
-  room = Room { readings: readings.least_room, checkpoints: 1 }
+  room = Room { readings: budget.least_readings, checkpoints: 1 }
   with Hub = hub.State.new(Training.new(version, 0, 1.0), Clock.monotonic()) {
     _ = listener.serve(
       "127.0.0.1",

@@ -7,9 +7,6 @@ import ./hub { Hub }
 import ./transfer
 import ./vectors { Format }
 
-// This many readings fit beside training, even in the least memory that the server starts with.
-pub const least_room = 2
-
 const max_wait = 60s
 
 // A client that stalls in the last place keeps the other readings waiting, so it gets less time.

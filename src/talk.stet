@@ -4,9 +4,10 @@ import tasks
 import server/auth_throttle
 import server/config
 import server/listener
+import ./budget { Room }
 import ./checkpoints { Store }
 import ./lobby
-import ./operators { Room }
+import ./operators
 import ./protocol
 import ./training { Name }
 import ./workers
@@ -20,9 +21,7 @@ const signed_in_idle_timeout = 24h
 pub const options: listener.Options = listener.Options {
   read_timeout: 60s,
   shutdown_timeout: 4s,
-  // The listener plans on half of the memory for connections, but gradients may take 70%. This is
-  // about ten times what a connection takes before it signs in, so that those fit in the rest.
-  memory_per_connection: 256 << 10,
+  memory_per_connection: budget.memory_per_connection,
   // One removal may apply as many gradients as memory holds, and mustn't be stopped partway.
   limits: tasks.Limits { cpu: :per_slice(10m) },
 }
