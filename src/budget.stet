@@ -10,7 +10,7 @@
 //   readings. Training counts as at least 6 copies, so those two take under a quarter.
 //
 // Each worker and operator has a connection, and there's one more for a takeover. Checkpoints that
-// are waiting may hold the rest. Connections that are silent make way, so they aren't counted.
+// are waiting may hold the rest. Anyone's earlier connections make way, so they aren't counted.
 import server/config
 import ./training { Staleness }
 import ./vectors { VectorSize }
@@ -27,6 +27,9 @@ pub data Room {
   readings: Int,     // how many may be sent at once
   checkpoints: Int,  // how many connections may be waiting for one
 }
+
+// A `slots.Limit` keeps a count for each key. All operators share the room, so they use one key.
+pub const all_operators = ""
 
 // What has to fit.
 pub data Demand { parameters: VectorSize, staleness: Staleness, workers: Size, operators: Size }

@@ -8,7 +8,6 @@ import crc
 import io
 import server/config
 import ./hub { Hub }
-import ./refusal { Refusal }
 import ./training { Version }
 import ./vectors { VectorSize }
 
@@ -26,6 +25,13 @@ Moved is Shown {
   fn text(self) -> LogLine {
     "--checkpoints no longer leads to the folder that the server started with"
   }
+}
+
+// A parameter is an infinity or a NaN, so the version isn't worth resuming from.
+pub data Overflowed {}
+
+Overflowed is Shown {
+  fn text(self) -> LogLine { "the parameters overflowed" }
 }
 
 fn file_name(number: Int) -> Text { "version-{number}.checkpoint" }
@@ -136,7 +142,7 @@ pub fn is_saved(store: Store, number: Int) -> Bool {
 // The version is let go of here, so that it isn't kept once training has moved on.
 fn encode_newest() -> (Int, List<u8>) {
   version = Hub.version()
-  (version.number, encode(version) else fail Refusal.overflow)
+  (version.number, encode(version) else fail Overflowed {})
 }
 
 fn check_in_place(store: Store) {

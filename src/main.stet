@@ -12,8 +12,8 @@ import ./checkpoints
 import ./configuration { Options }
 import ./hub { Hub }
 import ./lobby { Lobby }
+import ./saving
 import ./starting
-import ./stopping
 import ./talk
 import ./timeouts { Policy }
 import ./tokens
@@ -21,7 +21,7 @@ import ./watchdog
 
 // Apart from time-outs and the save at a stop, the only way to the shared state is through a
 // connection, which has to sign in first.
-claim never uses Hub except [talk.handle_connection, watchdog.run, stopping.save]
+claim never uses Hub except [talk.handle_connection, watchdog.run, saving.save_at_stop]
 
 // No token is taken without a check of its size.
 claim never uses config.tokens_from_env except [tokens.read]
@@ -34,7 +34,7 @@ pub fn run(listener_options: listener.Options) {
   // It only ends well after a save that began once the last connection had ended.
   claim if succeeds { serve returned _ }
   claim if succeeds {
-    after serve(_, _, _, _) returned _ { stopping.save returned _ }
+    after serve(_, _, _, _) returned _ { saving.save_at_stop returned _ }
   }
 
   options = cli.read<Options>("parameter-server")
@@ -68,7 +68,7 @@ pub fn run(listener_options: listener.Options) {
       talk.handle_connection(edit connection, access, store, room)
     })
 
-    stopping.save(store)
+    saving.save_at_stop(store)
   }
 }
 

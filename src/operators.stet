@@ -1,7 +1,6 @@
 // Serves an operator who has signed in.
 import logging
 import server/listener
-import server/slots
 import ./budget { Room }
 import ./checkpoints { Store }
 import ./hub { Health, Hub, Status, Visit }
@@ -9,10 +8,9 @@ import ./progress
 import ./protocol
 import ./readings
 import ./refusal { Refusal }
+import ./saving
 import ./training { Name }
 import ./transfer
-
-const max_checkpoint_wait = 60s
 
 // The reply is a refusal, or it comes from doing what the latest request asked.
 spec fn answers_request(reply: [u8]) -> Bool {
@@ -21,7 +19,7 @@ spec fn answers_request(reply: [u8]) -> Bool {
       :status => last status_reply(_) returned text and reply == text.bytes
       :health => last health_reply(_) returned text and reply == text.bytes
       :remove(worker) => last Hub.remove(removed) returned _ and removed == worker
-      :checkpoint => last checkpoint_in_turn(_, _, _, _) returned text and reply == text.bytes
+      :checkpoint => last saving.save_in_turn returned number and reply == "OK {number}\n".bytes
       :parameters(format) =>
         last Hub.version returned version and transfer.is_part(reply, version, format)
     }
@@ -61,7 +59,10 @@ pub fn serve(edit connection: listener.Connection, operator: Str, store: Store, 
       :status => status_reply(Hub.status())
       :health => health_reply(Hub.health(Clock.monotonic()))
       :remove(worker) => remove(worker, operator)
-      :checkpoint => checkpoint_in_turn(edit connection, store, operator, room.checkpoints)
+      :checkpoint => {
+        number = saving.save_in_turn(edit connection, store, operator, room.checkpoints)
+        "OK {number}\n"
+      }
       :parameters(format) => {
         readings.send_in_turn(edit connection, format, room.readings)
         continue
@@ -100,41 +101,6 @@ fn wait_for_request(edit connection: listener.Connection, visit: Visit) {
 fn remove(worker: Name, operator: Str) -> Text {
   progress.log_removal(worker, operator, Hub.remove(worker))
   "OK\n"
-}
-
-// Checkpoints go one at a time, since the check at the start only leaves memory for one. None may
-// use `reserve_memory`, which would make workers' requests wait behind it for the disk.
-fn checkpoint_in_turn(
-  edit connection: listener.Connection,
-  store: Store,
-  operator: Str,
-  room: Int,
-) -> Text {
-  // The version that's confirmed is the one that has been saved.
-  claim if succeeds {
-    last checkpoints.save_newest returned number and result == "OK {number}\n"
-  }
-
-  claim never uses listener.Connection.reserve_memory
-
-  places = slots.Limit { name: "checkpoints asked for", max_per_key: room }
-  connection.flush()  // Earlier replies don't wait for this one.
-  slots.try_run(places, "", () => {
-    slots.run_when_free("checkpoints", () => 1, max_checkpoint_wait, () => {
-      take_checkpoint(store, operator)
-    }) else fail listener.EndReason.full
-  }) else fail listener.EndReason.full
-}
-
-fn take_checkpoint(store: Store, operator: Str) -> Text {
-  number = checkpoints.save_newest(store) catch failure {
-    if failure is Refusal(reason) { fail reason }
-    logging.error("checkpoint failed", [("reason", "{failure}")])
-    fail Refusal.not_saved
-  }
-
-  logging.info("checkpoint saved", [("version", "{number}"), ("operator", "{operator}")])
-  "OK {number}\n"
 }
 
 fn status_reply(status: Status) -> Text {

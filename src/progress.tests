@@ -1,8 +1,8 @@
 // What the log says of a training run.
 import server/scenarios { checkpoint }
-import ./clients { join, parameters, push, remove }
+import ./clients { join, parameters, push, remove, take_checkpoint, train_alone }
 import ./disk { write_initial }
-import ./servers { Setup, lone_worker, start_server, with_machine, with_server }
+import ./servers { Setup, lone_worker, start_server, stop, with_machine, with_server }
 
 test "the log has each worker's loss, each removal and each clock's averages" with scenarios {
   with_server(() => {
@@ -38,5 +38,17 @@ test "a worker's refused PARAMETERS is logged, and an operator's isn't" with sce
     expect since.log_lines() == []
     expect parameters("a", :f16) == "ERR overflow\n"
     expect since.log_lines() == [`warn: request refused worker="a" reason="overflow"`]
+  })
+}
+
+test "the log has each checkpoint, with the operator who asked for it" with scenarios {
+  with_server(lone_worker, () => {
+    train_alone(0)
+    since = checkpoint()
+    expect take_checkpoint() == "OK 1\n"
+    train_alone(1)
+    expect stop() == 0
+    expect since.log_lines().filter(line => line.contains("checkpoint"))
+      == [`info: checkpoint saved version=1 operator="ann"`, `info: checkpoint saved version=2`]
   })
 }

@@ -3,6 +3,7 @@
 // listener alone would let them fill memory that training is going to need.
 import server/listener
 import server/slots
+import ./budget
 import ./hub { Hub }
 import ./transfer
 import ./vectors { Format }
@@ -29,8 +30,11 @@ pub fn send_in_turn(edit connection: listener.Connection, format: Format, room: 
   all_but_last = slots.Limit { name: "readings but the last", max_per_key: room - 1 }
   connection.flush()  // Earlier replies don't wait for this one.
   slots.run_when_free("readings", () => room, max_wait, () => {
-    slots.try_run(all_but_last, "", () => send_newest(edit connection, format, none))
-      else send_newest(edit connection, format, last_place_write_timeout)
+    slots.try_run(
+      all_but_last,
+      budget.all_operators,
+      () => send_newest(edit connection, format, none),
+    ) else send_newest(edit connection, format, last_place_write_timeout)
   }) else fail listener.EndReason.full
 }
 

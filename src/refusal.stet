@@ -9,4 +9,4 @@ pub type Refusal =
   | not_finite     // The gradient has an infinity or a NaN.
   | overflow       // A parameter is too large for the format.
   | stopping       // The server began to shut down while the pull was waiting.
-  | not_saved      // The disk failed or the folder has moved, so a restart may not find it.
+  | not_saved      // The disk failed, the folder has moved, or a stop cut the save off.
