@@ -8,7 +8,14 @@ import tasks
 import server/listener
 import ./protocol
 
-pub shared port Lobby = Callers { note_accepted, enter, look, note_line, leave, read_until }
+pub shared port Lobby = Callers {
+  note_accepted,
+  enter,
+  note_if_drained,
+  note_line,
+  leave,
+  caught_up_to,
+}
 
 pub type Callers {
   accepted_until: MonotonicTime,  // Everyone who connected before this has been accepted.
@@ -31,12 +38,12 @@ fn Callers.enter(edit self, socket: net.ConnId) {
   @waiting[socket] = Caller { no_line_until: @accepted_until }
 }
 
-fn Callers.look(edit self, socket: net.ConnId, now: MonotonicTime) {
-  if edit @waiting.get(socket) is some(caller) { caller.look(socket, now) }
+fn Callers.note_if_drained(edit self, socket: net.ConnId, now: MonotonicTime) {
+  if edit @waiting.get(socket) is some(caller) { caller.note_if_drained(socket, now) }
 }
 
-// A caller with nothing unread holds no time-out back, however long it stays.
-fn Caller.look(edit self, socket: net.ConnId, now: MonotonicTime) {
+// A caller is drained if it has nothing unread. It holds no time-out back, however long it stays.
+fn Caller.note_if_drained(edit self, socket: net.ConnId, now: MonotonicTime) {
   claim identical(self, old self) or (not @has_line and net.read_would_block returned true)
 
   if not @has_line and net.read_would_block(socket) { @no_line_until = now }
@@ -49,14 +56,14 @@ fn Callers.note_line(edit self, socket: net.ConnId) {
 fn Callers.leave(edit self, socket: net.ConnId) { @waiting.swap_remove(socket) }
 
 // Returns a time before which no line arrived that's still waiting.
-fn Callers.read_until(edit self, now: MonotonicTime) -> MonotonicTime {
+fn Callers.caught_up_to(edit self, now: MonotonicTime) -> MonotonicTime {
   claim result <= now and result <= @accepted_until
   claim every _, caller in @waiting { result <= caller.no_line_until }
 
   @waiting.retain((socket, _) => Net.is_open(socket))  // A full listener closes some unread.
   var until = min(now, @accepted_until)
   for socket, edit caller in @waiting {
-    caller.look(socket, now)
+    caller.note_if_drained(socket, now)
     until = min(until, caller.no_line_until)
   }
 
@@ -66,13 +73,13 @@ fn Callers.read_until(edit self, now: MonotonicTime) -> MonotonicTime {
 // ## Accepting and reading
 
 // How often an empty queue is noted.
-const look_interval = 100ms
+const empty_queue_interval = 100ms
 
 // Only Linux says how long a caller has been in the system's queue.
 const assumed_wait = 60s
 
 // The listener would turn away callers that have waited long, before anyone had read their JOIN.
-pub fn keeping_everyone(options: listener.Options) -> listener.Options {
+pub fn without_queue_timeout(options: listener.Options) -> listener.Options {
   listener.Options { ..options, accept_queue_timeout: forever }
 }
 
@@ -80,7 +87,7 @@ pub fn keeping_everyone(options: listener.Options) -> listener.Options {
 pub fn accept(socket: net.Conn) -> Net.accept {
   loop {
     asked_at = Clock.monotonic()
-    outcome = tasks.limit_waits(look_interval, () => Net.accept(socket))
+    outcome = tasks.limit_waits(empty_queue_interval, () => Net.accept(socket))
     if outcome is :ok(caller) {
       // The queue is in order, so this keeps up with a stream of callers that never leaves it
       // empty.
@@ -107,7 +114,7 @@ pub fn read_first_line(edit connection: listener.Connection) -> List<u8> {
   while not connection.buffered().has('\n')
       and connection.buffered_size() <= protocol.max_greeting_size {
     // One that trickles bytes might have more waiting whenever the watchdog looks.
-    Lobby.look(connection.socket, Clock.monotonic())
+    Lobby.note_if_drained(connection.socket, Clock.monotonic())
     connection.fill_buffer()
   }
 

@@ -87,7 +87,7 @@ fn serve(
     none => listener.serve_on(socket, options, () => Net.accept(socket), handle, talk.send_goodbye)
     some(chosen) => listener.serve_on(
       socket,
-      lobby.keeping_everyone(options),
+      lobby.without_queue_timeout(options),
       () => lobby.accept(socket),
       handle,
       talk.send_goodbye,
