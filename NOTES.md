@@ -38,9 +38,6 @@
 - Every configured worker is live from each start, even one that had been removed or had timed out,
   since a checkpoint holds only the version. So the first to connect can't train on its own shard
   alone, and the way to shut a worker out for good is to restart without its token.
-- A worker that was removed or timed out may JOIN again, on a new connection, and comes back at the
-  slowest clock.
-- Version v is the parameters after clocks 0 to v - 1 were applied.
 - A loss has to be a finite number, or the push is a `bad_request`.
 - A step that overflows is applied, so one huge but finite gradient can make a parameter infinite.
   Every pull, PARAMETERS and checkpoint then gets `overflow`. The version before it is seldom worth
@@ -101,8 +98,7 @@
   and neither half of the pair.
 
 ### The log
-- A worker's refused requests are logged, and an operator's refused PARAMETERS isn't.
-- The warning that only `--min-workers` prevents a time-out comes once for each clock, even if that
-  ends and happens again, or is true of several workers.
+- A worker's refused request is logged, unless the refusal closes its connection. An operator's
+  refused PARAMETERS isn't.
 - Training never waits for the log. If standard error fails or isn't read in time, lines are
   dropped, and a later line says how many.
